@@ -5,6 +5,9 @@
 // steer it, but only makes that size a *suspect*. Just one suspect has to be probed again and
 // again: the one that ends up a byte above the working size. If that gets through after all, the
 // search carries on upward.
+//
+// The working size can become a suspect too. If it's ruled out, the search falls back to the floor
+// and works its way up again.
 
 must not panic
 
@@ -22,9 +25,11 @@ pub type Search {
   pub readonly misses: u8 = 0,
   // The suspect before this one, which bounds the search again if this one is cleared.
   earlier_suspect: PacketSize? = none,
+  // Whether even the floor has been ruled out.
+  pub readonly is_blocked: Bool = false,
 }
   claim @range.floor <= @size <= @limit <= @range.ceiling
-  claim if @suspect is some(suspect) { @size < suspect <= @limit } else { @misses == 0 }
+  claim if @suspect is some(suspect) { @size <= suspect <= @limit } else { @misses == 0 }
   claim if @earlier_suspect is some(earlier) {
     @suspect is some(suspect) and suspect < earlier <= @limit
   }
@@ -42,6 +47,9 @@ pub fn Search.next_size(self) -> PacketSize? {
   if suspect - @size <= 1 { suspect } else { @size + (suspect - @size) / 2 }
 }
 
+// Whether the working size itself is under suspicion.
+pub fn Search.is_checking(self) -> Bool { @suspect == @size }
+
 // Records that a probe of the next size was acknowledged. Returns how many earlier losses that
 // shows to have been bad luck.
 pub fn Search.note_arrival(edit self) -> u8 {
@@ -49,6 +57,7 @@ pub fn Search.note_arrival(edit self) -> u8 {
   claim result < max_misses
 
   arrived = @next_size() else return 0
+  if replace(edit @is_blocked, false) { @limit = @range.ceiling }
   if @suspect != arrived {
     @size = arrived
     return 0
@@ -66,7 +75,39 @@ pub fn Search.note_miss(edit self, misses_needed: u8) {
 
   missed = @next_size() else return
   if @suspect != missed { @accuse(missed) }
-  if @misses + 1 < misses_needed { @misses += 1 } else { @settle() }
+  if @misses + 1 < misses_needed {
+    @misses += 1
+  } else if missed > @size {
+    @rule_out_above(@size)
+  } else if @size > @range.floor {
+    // The old size stays a suspect, so it's soon won back if this was bad luck after all.
+    @size = @range.floor
+    @misses = 0
+  } else {
+    @start_over(@range.floor)
+    @is_blocked = true
+  }
+}
+
+// Puts the working size under suspicion, so that it's the next to be probed.
+pub fn Search.doubt(edit self) {
+  if not @is_checking() { @accuse(@size) }
+}
+
+// Records that a packet of `packet_size` really was refused, by a hop that says it can carry
+// `limit`. That's only a hint of what to probe, since a later hop may carry less.
+pub fn Search.note_complaint(edit self, packet_size: PacketSize, limit: PacketSize) {
+  require @range.floor <= limit < packet_size
+
+  if packet_size <= @size {
+    @start_over(limit)
+  } else if limit >= @size {
+    @rule_out_above(limit)
+  } else {
+    // This packet wasn't expected to fit, so the working size gets a hearing of its own.
+    @rule_out_above(@size)
+    @doubt()
+  }
 }
 
 // Starts looking for a larger size again. It begins just a byte higher, which is the cheapest way
@@ -78,16 +119,26 @@ pub fn Search.reopen(edit self) {
 }
 
 fn Search.accuse(edit self, size: PacketSize) {
-  proved require @size < size <= @limit and (@suspect is none or @suspect is some(s) and size < s)
+  proved require @size <= size <= @limit and (@suspect is none or @suspect is some(s) and size < s)
 
   @earlier_suspect = @suspect
   @suspect = size
   @misses = 0
 }
 
-fn Search.settle(edit self) {
-  @limit = @size
-  @suspect = none
-  @earlier_suspect = none
-  @misses = 0
+fn Search.rule_out_above(edit self, limit: PacketSize) {
+  proved require limit >= @size
+
+  @limit = min(@limit, limit)
+  if @earlier_suspect is some(earlier) and earlier > limit { @earlier_suspect = none }
+  if @suspect is some(suspect) and suspect > limit {
+    @suspect = none
+    @misses = 0
+  }
+}
+
+fn Search.start_over(edit self, limit: PacketSize) {
+  proved require @range.floor <= limit <= @range.ceiling
+
+  self = Search { range: @range, size: @range.floor, limit }
 }

@@ -59,3 +59,74 @@ test "reopening costs three probes if the path is the same, and finds a path tha
 test "a range of one size needs no probe" {
   expect Search.new(SizeRange { floor: 1280, ceiling: 1280 }).next_size() is none
 }
+
+fn settled_at(path_size: Int) -> Search {
+  var search = Search.new(SizeRange {})
+  _ = search.run(path_size)
+  search
+}
+
+test "a doubted size that still works costs one probe" {
+  var search = settled_at(1400)
+  search.doubt()
+  expect search.run(1400) == [1400] and search.size == 1400
+}
+
+test "a doubted size survives two losses, and falls back to the floor at the third" {
+  var search = settled_at(1400)
+  search.doubt()
+  for expected in [1400, 1400, 1200] {
+    search.note_miss(min_misses)
+    expect search.size == expected
+  }
+
+  _ = search.run(1333)
+  expect search.size == 1333
+}
+
+test "a size that was given up through bad luck is won back" {
+  var search = settled_at(1400)
+  search.doubt()
+  _ = search.run(1400, [0, 1, 2])
+  expect search.size == 1400
+}
+
+test "a doubt in the middle of a search only interrupts it" {
+  var search = Search.new(SizeRange {})
+  search.note_miss(min_misses)
+  search.doubt()
+  expect search.run(1400)[..3] == [1200, 1336, 1404]
+}
+
+test "a path below the floor is reported, until the floor gets through again" {
+  var search = settled_at(1400)
+  for _ in 0..2 {
+    search.doubt()
+    _ = search.run(1000)
+  }
+
+  expect search.is_blocked and search.size == 1200
+  search.doubt()
+  expect search.run(1472) == [1200, 1472] and not search.is_blocked
+}
+
+test "a complaint's limit is probed before it's used" {
+  var search = settled_at(1472)
+  search.note_complaint(1472, 1400)
+  expect search.size == 1200
+  expect search.run(1400) == [1400] and search.size == 1400
+}
+
+test "a complaint may overstate the limit" {
+  var search = Search.new(SizeRange {})
+  search.note_complaint(1472, 1440)
+  expect search.run(1390)[0] == 1440 and search.size == 1390
+}
+
+test "a complaint about a larger packet only casts doubt on the working size" {
+  var search = settled_at(1400)
+  search.reopen()
+  search.note_complaint(1401, 1250)
+  expect search.size == 1400
+  expect search.run(1400) == [1400] and search.size == 1400
+}
