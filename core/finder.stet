@@ -1,0 +1,134 @@
+// The record that's kept for each destination. It runs a Search against the clock, with one probe
+// out at a time.
+//
+// A lost probe only says something about its size if the path was working. So before a lost size is
+// tried again, a tiny *witness* probe has to get through. An outage of any length then counts as
+// one loss, and the witnesses that go missing measure the background loss.
+
+must not panic
+
+import ./loss { BackgroundLoss }
+import ./search { Search }
+import ./sizes { PacketSize, SizeRange, min_size }
+
+// This many witnesses may be lost in a row by chance. Any more are put down to an outage, which
+// isn't background loss, and the pause between them starts to double.
+const patience = 4
+
+// The pause stops growing at 2^6 timeouts.
+const max_doublings = 6
+
+pub data Timing {
+  // How long to wait for an acknowledgment. It has to be longer than the path's round trip.
+  timeout: Duration = 1s,
+  // How long a settled search rests before it looks for a larger size. This is RFC 8899's figure.
+  search_interval: Duration = 10m,
+} where timeout > 0s and search_interval > 0s
+
+// A packet to send, padded to exactly `size` bytes.
+pub data Probe { number: u32, size: PacketSize }
+
+// A path is `blocked` if it carries tiny packets, but not those of the floor's size.
+pub type Status = searching | settled | blocked
+
+type Awaiting = nothing | trial | witness
+
+pub type Finder {
+  // When the probe that's out counts as lost. If none is out, the earliest time to send the next.
+  due: MonotonicTime = MonotonicTime.distant_past(),
+  next_search: MonotonicTime = MonotonicTime.distant_past(),
+  search: Search,
+  loss: BackgroundLoss = BackgroundLoss.new(),
+  last_number: u32 = 0,
+  awaiting: Awaiting = :nothing,
+  // Whether a probe has been acknowledged since the last one was lost.
+  is_witnessed: Bool = true,
+  lost_witnesses: u8 = 0,
+}
+  claim @lost_witnesses <= patience + max_doublings
+
+pub fn Finder.new(range: SizeRange = SizeRange {}) -> Finder {
+  claim result.size() == range.floor and result.awaited() is none
+
+  Finder { search: Search.new(range) }
+}
+
+// Returns the working size, which is the largest packet to send data in.
+pub fn Finder.size(self) -> PacketSize { @search.size }
+
+pub fn Finder.status(self) -> Status {
+  if @search.is_blocked { return :blocked }
+  if @search.next_size() is none { :settled } else { :searching }
+}
+
+// Returns the probe that has been sent, and has been neither answered nor given up.
+pub fn Finder.awaited(self) -> Probe? {
+  match @awaiting {
+    :nothing => none
+    :trial => Probe { number: @last_number, size: try @search.next_size() }
+    :witness => Probe { number: @last_number, size: min_size }
+  }
+}
+
+// Returns when to call `poll` next, unless something arrives first. It may be in the past.
+pub fn Finder.deadline(self) -> MonotonicTime {
+  if @awaiting is :nothing and @search.next_size() is none { max(@due, @next_search) } else { @due }
+}
+
+// Gives up on a probe that's overdue, and returns the next one if it's time to send it.
+pub fn Finder.poll(edit self, now: MonotonicTime, timing: Timing = Timing {}) -> Probe? {
+  claim if result is not none { @awaited() == result }
+
+  if now < @deadline() { return none }
+  @give_up(now, timing)
+  if now < @deadline() { return none }
+
+  if @search.next_size() is none { @search.reopen() }
+  next = @search.next_size()
+  if next != @size() { @next_search = now + timing.search_interval }
+  if next is none { return none }
+
+  is_repeat = next == @search.suspect and @search.misses > 0
+  @awaiting = if is_repeat and not @is_witnessed { :witness } else { :trial }
+  @last_number = @last_number +% 1
+  @due = now + timing.timeout
+  @awaited()
+}
+
+// Reports that the far end received all of a probe. Returns false, and changes nothing, unless it's
+// the one that's awaited.
+pub fn Finder.probe_arrived(edit self, probe: Probe) -> Bool {
+  claim result == ((old self).awaited() == probe)
+  claim result or identical(self, old self)
+
+  if @awaited() != probe { return false }
+  if @awaiting is :trial { @loss.add_losses(@search.note_arrival()) }
+  @loss.add_arrival()
+  @is_witnessed = true
+  @lost_witnesses = 0
+  @stop_waiting()
+  true
+}
+
+fn Finder.give_up(edit self, now: MonotonicTime, timing: Timing) {
+  match replace(edit @awaiting, :nothing) {
+    :nothing => {}
+    :trial => {
+      @search.note_miss(@loss.misses_needed())
+      @is_witnessed = false
+    }
+    :witness if @lost_witnesses < patience => {
+      @lost_witnesses += 1
+      @loss.add_losses(1)
+    }
+    :witness => {
+      @lost_witnesses = min(@lost_witnesses + 1, patience + max_doublings)
+      @due = now + timing.timeout * (1 << Int(@lost_witnesses - patience))
+    }
+  }
+}
+
+fn Finder.stop_waiting(edit self) {
+  @awaiting = :nothing
+  @due = MonotonicTime.distant_past()
+}
