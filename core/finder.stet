@@ -7,7 +7,7 @@
 
 must not panic
 
-import ./loss { BackgroundLoss }
+import ./loss { BackgroundLoss, max_misses }
 import ./search { Search }
 import ./sizes { PacketSize, SizeRange, min_size }
 
@@ -44,8 +44,12 @@ pub type Finder {
   // Whether a probe has been acknowledged since the last one was lost.
   is_witnessed: Bool = true,
   lost_witnesses: u8 = 0,
+  // How many data packets have been lost since one as large as any of them arrived, and the largest
+  // of their sizes.
+  unexplained_losses: u8 = 0,
+  largest_lost: u16 = 0,
 }
-  claim @lost_witnesses <= patience + max_doublings
+  claim @lost_witnesses <= patience + max_doublings and @unexplained_losses < max_misses
 
 pub fn Finder.new(range: SizeRange = SizeRange {}) -> Finder {
   claim result.size() == range.floor and result.awaited() is none
@@ -110,6 +114,72 @@ pub fn Finder.probe_arrived(edit self, probe: Probe) -> Bool {
   true
 }
 
+// Reports that a data packet of this size arrived. Report arrivals and losses in the order that the
+// packets were sent, or scattered losses will look like a run, and cost a probe.
+pub fn Finder.data_arrived(edit self, size: u16) {
+  @loss.add_arrival()
+  if size >= @largest_lost {
+    @loss.add_losses(@unexplained_losses)
+    @forget_losses()
+  }
+
+  // A full packet is as good as a probe of the working size.
+  if size == @size() and @search.is_checking() {
+    @loss.add_losses(@search.note_arrival())
+    @stop_waiting()
+  }
+}
+
+// Reports that a data packet of this size was lost. That never lowers the working size by itself,
+// but a run of losses has it probed again.
+pub fn Finder.data_lost(edit self, size: u16) {
+  if size > @size() or @search.is_checking() { return }
+  if @unexplained_losses + 1 < @loss.misses_needed() {
+    @unexplained_losses += 1
+    @largest_lost = max(@largest_lost, size)
+    return
+  }
+
+  @forget_losses()
+  @search.doubt()
+  @stop_waiting()
+}
+
+// Reports a complaint that a probe was too big for a hop that carries `limit`. Returns false, and
+// changes nothing, unless it's the awaited probe and the complaint is plausible.
+pub fn Finder.probe_refused(edit self, probe: Probe, limit: Int) -> Bool {
+  claim result == ((old self).awaited() == probe and (old self).is_plausible(probe.size, limit))
+  claim result or identical(self, old self)
+
+  @awaited() == probe and @data_refused(probe.size, limit)
+}
+
+// Reports a complaint that a data packet of this size was too big for a hop that carries `limit`.
+// The caller must have checked that it sent that packet, as a Sender does. Returns false, and
+// changes nothing, if the complaint isn't plausible.
+pub fn Finder.data_refused(edit self, size: u16, limit: Int) -> Bool {
+  claim result == (old self).is_plausible(size, limit)
+  claim result or identical(self, old self)
+
+  if not @is_plausible(size, limit) { return false }
+  next = @search.next_size()
+  @search.note_complaint(size, u16(limit))
+  if @search.next_size() != next { @stop_waiting() }
+  true
+}
+
+// A hop inside a tunnel may name a limit that the packet was within, because it doesn't allow for
+// the tunnel's header. A limit below the floor is a known way to attack a sender (RFC 8899, 4.6.2).
+// Neither is believed, so the probes have to find out.
+pub fn Finder.is_plausible(self, size: u16, limit: Int) -> Bool {
+  @search.range.floor <= limit < size <= @search.range.ceiling
+}
+
+fn Finder.forget_losses(edit self) {
+  @unexplained_losses = 0
+  @largest_lost = 0
+}
+
 fn Finder.give_up(edit self, now: MonotonicTime, timing: Timing) {
   match replace(edit @awaiting, :nothing) {
     :nothing => {}
@@ -128,6 +198,8 @@ fn Finder.give_up(edit self, now: MonotonicTime, timing: Timing) {
   }
 }
 
+// This has to follow any change to the search's next size that `poll` didn't make, since that's
+// also the size of the awaited probe.
 fn Finder.stop_waiting(edit self) {
   @awaiting = :nothing
   @due = MonotonicTime.distant_past()

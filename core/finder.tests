@@ -65,3 +65,106 @@ test "probe numbers wrap around" {
   _ = rig.run(1m, 1400)
   expect rig.finder.size() == 1400
 }
+
+// Returns a rig that has found `path_size`, and has seen enough data arrive to trust the path.
+fn settled_at(path_size: Int) -> Rig {
+  var rig = Rig {}
+  _ = rig.run(1m, path_size)
+  for _ in 0..255 { rig.finder.data_arrived(rig.finder.size()) }
+  rig
+}
+
+fn Rig.lose_data(edit self, count: Int, size: u16) {
+  for _ in 0..count { @finder.data_lost(size) }
+}
+
+test "a run of lost data has the working size checked, and a shrunken path searched" {
+  var rig = settled_at(1472)
+  rig.lose_data(2, 1472)
+  expect rig.finder.status() == :settled
+  rig.lose_data(1, 1472)
+  expect rig.finder.size() == 1472
+  expect rig.run(1m, 1300)[..6] == [1472, 32, 1472, 32, 1472, 1336]
+  expect rig.finder.size() == 1300
+}
+
+test "small packets that arrive don't excuse large ones that are lost" {
+  var rig = settled_at(1472)
+  for _ in 0..3 {
+    rig.finder.data_lost(1450)
+    rig.finder.data_arrived(100)
+  }
+
+  expect rig.run(1m, 1472) == [1472]
+}
+
+test "a run of losses that's alarming on a clean path is ordinary on a lossy one" {
+  var rig = settled_at(1472)
+  for _ in 0..100 {
+    rig.lose_data(1, 1472)
+    for _ in 0..2 { rig.finder.data_arrived(1472) }
+  }
+
+  rig.lose_data(6, 1472)
+  expect rig.run(1m, 1472) == []
+}
+
+test "a full packet that arrives ends the check" {
+  var rig = settled_at(1472)
+  rig.lose_data(3, 1472)
+  expect rig.finder.poll(rig.now) is not none
+  rig.finder.data_arrived(1472)
+  expect rig.finder.awaited() is none and rig.finder.status() == :settled
+}
+
+test "an outage doesn't lower the working size, however long it lasts" {
+  var rig = settled_at(1400)
+  for _ in 0..60 {
+    rig.lose_data(100, 1400)
+    _ = rig.run(1m, 0)
+    expect rig.finder.size() == 1400
+  }
+
+  expect rig.run(2m, 1400)[..2] == [32, 1400] and rig.finder.size() == 1400
+}
+
+test "frequent checks don't put off the search for a larger size" {
+  var rig = settled_at(1300)
+  for _ in 0..11 {
+    rig.lose_data(max_misses, 1300)
+    _ = rig.run(1m, 1472)
+  }
+
+  expect rig.finder.size() == 1472
+}
+
+test "a path that's below the floor is blocked" {
+  var rig = settled_at(1200)
+  rig.lose_data(3, 1200)
+  _ = rig.run(1m, 1000)
+  expect rig.finder.status() == :blocked and rig.finder.size() == 1200
+}
+
+test "a complaint about the awaited probe saves the search" {
+  var rig = Rig {}
+  probe = try rig.finder.poll(rig.now)
+  expect rig.finder.probe_refused(probe, 1400)
+  expect rig.run(1m, 1400) == [1400] and rig.finder.size() == 1400
+}
+
+test "a complaint about another probe, or with an implausible limit, changes nothing" {
+  var finder = Finder.new()
+  probe = try finder.poll(Clock.monotonic())
+  before = finder
+  expect not finder.probe_refused(Probe { ..probe, number: 0 }, 1400)
+  expect not finder.probe_refused(Probe { ..probe, size: 1471 }, 1400)
+  expect not finder.probe_refused(probe, each(-1, 0, 1199, 1472, 1500, 65_536 + 1400))
+  expect finder == before
+}
+
+test "an answer from before a fallback doesn't raise the size again" {
+  var rig = settled_at(1400)
+  probe = try rig.finder.poll(rig.now + 1h)
+  expect rig.finder.data_refused(1400, 1300)
+  expect not rig.finder.probe_arrived(probe) and rig.finder.size() == 1200
+}
