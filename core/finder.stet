@@ -50,9 +50,18 @@ pub type Finder {
   largest_lost: u16 = 0,
 }
   claim @lost_witnesses <= patience + max_doublings and @unexplained_losses < max_misses
+  // Only an acknowledged probe raises the working size.
+  claim every pub method except [probe_arrived] { @size() <= (old self).size() }
+  // Only an overdue probe or a complaint lowers it.
+  claim every pub method except [poll, probe_refused, data_refused] { @size() >= (old self).size() }
+  // Only `poll` sends a probe, or counts one as lost.
+  claim every pub method except [poll] {
+    (@awaited() is none or @awaited() == (old self).awaited())
+      and @strikes() <= (old self).strikes()
+  }
 
 pub fn Finder.new(range: SizeRange = SizeRange {}) -> Finder {
-  claim result.size() == range.floor and result.awaited() is none
+  claim result.size() == range.floor and result.awaited() is none and result.strikes() == 0
 
   Finder { search: Search.new(range) }
 }
@@ -61,6 +70,8 @@ pub fn Finder.new(range: SizeRange = SizeRange {}) -> Finder {
 pub fn Finder.size(self) -> PacketSize { @search.size }
 
 pub fn Finder.status(self) -> Status {
+  claim if result is :settled { @strikes() == 0 }
+
   if @search.is_blocked { return :blocked }
   if @search.next_size() is none { :settled } else { :searching }
 }
@@ -81,7 +92,16 @@ pub fn Finder.deadline(self) -> MonotonicTime {
 
 // Gives up on a probe that's overdue, and returns the next one if it's time to send it.
 pub fn Finder.poll(edit self, now: MonotonicTime, timing: Timing = Timing {}) -> Probe? {
-  claim if result is not none { @awaited() == result }
+  claim if result is some(probe) {
+    @awaited() == probe and probe.size <= @search.range.ceiling
+  } else {
+    @awaited() is none or @awaited() == (old self).awaited()
+  }
+
+  // The working size falls only when at least the third probe of that size in a row is lost.
+  spec is_strike = (old self).is_overdue(now) and (old self).awaited()?.size == (old self).size()
+  claim @strikes() <= (old self).strikes() + Int(is_strike)
+  claim if @size() < (old self).size() { is_strike and (old self).strikes() >= 2 }
 
   if now < @deadline() { return none }
   @give_up(now, timing)
@@ -104,6 +124,7 @@ pub fn Finder.poll(edit self, now: MonotonicTime, timing: Timing = Timing {}) ->
 pub fn Finder.probe_arrived(edit self, probe: Probe) -> Bool {
   claim result == ((old self).awaited() == probe)
   claim result or identical(self, old self)
+  claim @size() == if result { max((old self).size(), probe.size) } else { (old self).size() }
 
   if @awaited() != probe { return false }
   if @awaiting is :trial { @loss.add_losses(@search.note_arrival()) }
@@ -150,6 +171,7 @@ pub fn Finder.data_lost(edit self, size: u16) {
 pub fn Finder.probe_refused(edit self, probe: Probe, limit: Int) -> Bool {
   claim result == ((old self).awaited() == probe and (old self).is_plausible(probe.size, limit))
   claim result or identical(self, old self)
+  claim if probe.size > (old self).size() { @size() == (old self).size() }
 
   @awaited() == probe and @data_refused(probe.size, limit)
 }
@@ -160,6 +182,8 @@ pub fn Finder.probe_refused(edit self, probe: Probe, limit: Int) -> Bool {
 pub fn Finder.data_refused(edit self, size: u16, limit: Int) -> Bool {
   claim result == (old self).is_plausible(size, limit)
   claim result or identical(self, old self)
+  claim if size > (old self).size() { @size() == (old self).size() }
+  claim if result and size <= (old self).size() { @size() <= limit }
 
   if not @is_plausible(size, limit) { return false }
   next = @search.next_size()
@@ -203,4 +227,14 @@ fn Finder.give_up(edit self, now: MonotonicTime, timing: Timing) {
 fn Finder.stop_waiting(edit self) {
   @awaiting = :nothing
   @due = MonotonicTime.distant_past()
+}
+
+// How many probes of the working size have been lost in a row.
+pub spec fn Finder.strikes(self) -> Int {
+  if @search.suspect == @search.size { @search.misses } else { 0 }
+}
+
+// Whether a call of `poll` at this time would count a probe as lost.
+pub spec fn Finder.is_overdue(self, now: MonotonicTime) -> Bool {
+  @awaited() is not none and now >= @due
 }
