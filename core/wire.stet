@@ -14,6 +14,9 @@ must not panic
 
 pub const header_size = 23
 
+// How many bytes of the stream one packet can carry.
+pub type PayloadSize = Int where 1 <= it <= 65_535 - header_size
+
 pub type Kind = payload | probe | payload_ack | probe_ack
 
 pub data Header { kind: Kind, size: u16, number: u32, token: u64, offset: Size = 0 }

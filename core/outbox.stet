@@ -1,0 +1,143 @@
+// Cuts a stream into pieces, and keeps track of each until it arrives.
+//
+// A piece is cut only when it's about to be sent. If it's lost, its bytes go back in the queue and
+// join their neighbors, so they're recut to whatever size is right by then.
+
+must only panic explicitly
+
+import ./buffer { Buffer }
+import ./wire { PayloadSize }
+
+pub data Piece { number: u32, offset: Size, size: PayloadSize }
+
+pub type Outcome = arrived(PayloadSize) | lost(PayloadSize)
+
+type Span { start: Size, end: Size }
+type Fate = flying | arrived | refused
+type Flight { piece: Piece, due: MonotonicTime, fate: Fate = :flying }
+
+pub type Outbox {
+  pub readonly buffer: Buffer = Buffer.new(),
+  // The bytes from here on have never been sent.
+  pub readonly sent_to: Size = 0,
+  resend: Deque<Span> = Deque(),
+  // These are in the order they were sent, and their numbers run up to `next_number`.
+  flights: Deque<Flight> = Deque(),
+  next_number: u32 = 0,
+}
+  claim @buffer.start <= @sent_to <= @buffer.end
+  claim every span in @resend.items() { span.start < span.end <= @sent_to }
+  claim every flight in @flights.items() { flight.piece.offset + flight.piece.size <= @sent_to }
+
+pub fn Outbox.new() -> Outbox { Outbox {} }
+
+pub fn Outbox.write(edit self, bytes: [u8]) { @buffer.write(bytes) }
+
+// Cuts the next piece, of at most `room` bytes, which will count as lost at `due`. New bytes are
+// held back while `window` or more are unconfirmed.
+pub fn Outbox.cut(edit self, room: PayloadSize, window: Size, due: MonotonicTime) -> Piece? {
+  claim if result is some(piece) {
+    piece.size <= room and @buffer.start <= piece.offset <= @buffer.end - piece.size
+  }
+
+  span = try (@cut_lost(room) else @cut_new(room, window))
+  piece = Piece { number: @next_number, offset: span.start, size: span.end - span.start }
+  @flights.push_back(Flight { piece, due })
+  @next_number = @next_number +% 1
+  piece
+}
+
+fn Outbox.cut_lost(edit self, room: PayloadSize) -> Span? {
+  while @resend.pop_front() is some(span) {
+    // A packet may have arrived although its acknowledgment didn't.
+    start = max(span.start, @buffer.start)
+    if start >= span.end { continue }
+
+    end = min(start + room, span.end)
+    if end < span.end { @resend.push_front(Span { start: end, end: span.end }) }
+    return Span { start, end }
+  }
+
+  none
+}
+
+fn Outbox.cut_new(edit self, room: PayloadSize, window: Size) -> Span? {
+  if not @can_send_new(window) { return none }
+  start = @sent_to
+  @sent_to = min(start + room, @buffer.end)
+  Span { start, end: @sent_to }
+}
+
+fn Outbox.can_send_new(self, window: Size) -> Bool {
+  @sent_to < @buffer.end and @sent_to - @buffer.start < window
+}
+
+// Records that a piece arrived, if it's in flight.
+pub fn Outbox.acknowledge(edit self, number: u32) {
+  if @find_flying(number) is some(at) { @flights[at].fate = :arrived }
+}
+
+// Records that the far end has every byte before `offset`.
+pub fn Outbox.confirm(edit self, offset: Size) {
+  require offset <= @sent_to
+
+  @buffer.release(offset)
+}
+
+// Returns the piece with this number, if it's in flight.
+pub fn Outbox.flying(self, number: u32) -> Piece? { @flights[try @find_flying(number)].piece }
+
+// Puts a piece that's in flight back in the queue, without waiting for it to be overdue.
+pub fn Outbox.recall(edit self, number: u32) {
+  at = @find_flying(number) else return
+  @flights[at].fate = :refused
+  @requeue(@flights[at].piece)
+}
+
+// Returns what became of the oldest piece, if that's known or it's overdue. A lost piece goes back
+// in the queue. Recalled pieces aren't reported.
+pub fn Outbox.next_outcome(edit self, now: MonotonicTime) -> Outcome? {
+  while @flights.first() is some(oldest) and (oldest.fate is not :flying or oldest.due <= now) {
+    Flight { piece, fate, .. } = try @flights.pop_front()
+    match fate {
+      :arrived => return :arrived(piece.size)
+      :refused => {}
+      :flying => {
+        @requeue(piece)
+        return :lost(piece.size)
+      }
+    }
+  }
+
+  if @flights.is_empty() and @buffer.start == @buffer.end {
+    // An idle destination holds no memory.
+    @flights = Deque()
+    @resend = Deque()
+  }
+
+  none
+}
+
+// Returns when `next_outcome` or `cut` will next have something to do.
+pub fn Outbox.deadline(self, window: Size) -> MonotonicTime {
+  if not @resend.is_empty() or @can_send_new(window) { return MonotonicTime.distant_past() }
+  oldest = @flights.first() else return MonotonicTime.distant_future()
+  if oldest.fate is :flying { oldest.due } else { MonotonicTime.distant_past() }
+}
+
+fn Outbox.find_flying(self, number: u32) -> Size? {
+  at = @flights.size - Int(@next_number -% number)
+  if 0 <= at < @flights.size and @flights[at].fate is :flying { at } else { none }
+}
+
+fn Outbox.requeue(edit self, piece: Piece) {
+  proved require piece.offset + piece.size <= @sent_to
+
+  var start = piece.offset
+  if @resend.last() is some(last) and last.end == start {
+    start = last.start
+    _ = @resend.pop_back()
+  }
+
+  @resend.push_back(Span { start, end: piece.offset + piece.size })
+}
