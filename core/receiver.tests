@@ -1,0 +1,58 @@
+import ./wire { Kind }
+
+const token = 77
+const alphabet = "abcdefghijklmnopqrstuvwxyz"
+
+fn piece(from: Size, to: Size) -> List<u8> {
+  size = u16(header_size + to - from)
+  header = Header { kind: :payload, size, number: 5, token, offset: from }
+  concat([header.encode(), alphabet[from..to]])
+}
+
+fn probe(size: u16) -> List<u8> {
+  header = Header { kind: :probe, size, number: 9, token }
+  concat([header.encode(), List.filled(size - header_size, u8(0))])
+}
+
+test "a probe is acknowledged with its size, and adds nothing to the stream" {
+  var receiver = Receiver.new(token), output = List<u8>()
+  reply = try receiver.receive(probe(1400), edit output)
+  expect wire.decode(reply) == Header { kind: :probe_ack, size: 1400, number: 9, token }
+  expect output.is_empty()
+}
+
+test "a packet that's cut short, a stranger's packet and an acknowledgment get no answer" {
+  var receiver = Receiver.new(token), stranger = Receiver.new(token + 1), output = List<u8>()
+  expect receiver.receive(probe(1400)[..1399], edit output) is none
+  expect receiver.receive(piece(0, 5)[..header_size + 4], edit output) is none
+  expect stranger.receive(piece(0, 5), edit output) is none
+  ack = Header { kind: each(Kind.probe_ack, :payload_ack), size: header_size, number: 0, token }
+  expect receiver.receive(ack.encode(), edit output) is none and output.is_empty()
+}
+
+test "a piece that would end beyond the longest stream is ignored" {
+  var receiver = Receiver.new(token), output = List<u8>()
+  header = Header { kind: :payload, size: header_size + 1, number: 0, token, offset: 1 << 56 }
+  expect receiver.receive(concat([header.encode(), "a"]), edit output) is none
+}
+
+test "an early piece is refused when there's no room, but the next in order never is" {
+  var receiver = Receiver.new(token, max_held: piece_overhead + 5), output = List<u8>()
+  expect receiver.receive(piece(5, 10), edit output) is not none
+  expect receiver.receive(piece(15, 20), edit output) is none
+  expect receiver.receive(piece(0, 5), edit output) is not none
+  expect receiver.receive(piece(15, 20), edit output) is not none
+  expect output.utf8() == "abcdefghij"
+}
+
+type Position = Int where 0 <= it <= 12
+
+test "overlapping pieces in any order give each byte once" (cuts: List<(Position, Position)>) {
+  var receiver = Receiver.new(token), output = List<u8>(), seen = [false; 13]
+  for (a, b) in cuts {
+    reply = try receiver.receive(piece(min(a, b), max(a, b)), edit output)
+    seen[min(a, b)..max(a, b)].fill(true)
+    gap = try seen.find(false)
+    expect output.utf8() == alphabet[..gap] and wire.decode(reply)?.offset == gap
+  }
+}
