@@ -4,10 +4,17 @@
 pub module
 
 import ./core/finder
+import ./core/receiver
+import ./core/sender
 import ./core/sizes
 
 pub type PacketSize = sizes.PacketSize
 pub type SizeRange = sizes.SizeRange
+
+// The two ends of a stream, which is sent in packets as large as its path allows.
+pub type Sender = sender.Sender
+pub type Options = sender.Options
+pub type Receiver = receiver.Receiver
 
 // The search for one destination, for a protocol that has its own packets and its own queue.
 pub type Finder = finder.Finder

@@ -1,0 +1,98 @@
+// Sends a stream to one destination, in packets of the size that its Finder has found.
+
+must only panic explicitly
+
+import ./finder { Finder, Probe, Status, Timing }
+import ./outbox { Outbox, Piece }
+import ./sizes { PacketSize, SizeRange }
+import ./wire { Header, header_size }
+
+pub data Options {
+  range: SizeRange = SizeRange {},
+  timing: Timing = Timing {},
+  // New data is held back while this many bytes are sent but unconfirmed.
+  window: Size = 64 * 1024,
+} where window > 0
+
+pub type Sender {
+  token: u64,
+  timing: Timing,
+  window: Size,
+  finder: Finder,
+  outbox: Outbox = Outbox.new(),
+}
+
+// The token goes in every packet, and is what keeps strangers from forging replies and complaints.
+// Choose a random one for each stream, and give the same one to the Receiver.
+pub fn Sender.new(token: u64, options: Options = Options {}) -> Sender {
+  Sender {
+    token,
+    timing: options.timing,
+    window: options.window,
+    finder: Finder.new(options.range),
+  }
+}
+
+// Returns the working size.
+pub fn Sender.size(self) -> PacketSize { @finder.size() }
+
+pub fn Sender.status(self) -> Status { @finder.status() }
+
+// Returns how many of the bytes that were written the receiver hasn't yet confirmed.
+pub fn Sender.queued(self) -> Size { @outbox.buffer.end - @outbox.buffer.start }
+
+// Adds bytes to the end of the stream.
+pub fn Sender.write(edit self, bytes: [u8]) { @outbox.write(bytes) }
+
+// Returns when to call `poll` next, unless something arrives or is written first. It may be in the
+// past.
+pub fn Sender.deadline(self) -> MonotonicTime { min(@finder.deadline(), @outbox.deadline(@window)) }
+
+// Replaces `packet` with the next one to send, or returns false if there's none for now. Call it
+// until it does.
+pub fn Sender.poll(edit self, now: MonotonicTime, edit packet: List<u8>) -> Bool {
+  while @outbox.next_outcome(now) is some(outcome) {
+    match outcome {
+      :arrived(size) => @finder.data_arrived(u16(header_size + size))
+      :lost(size) => @finder.data_lost(u16(header_size + size))
+    }
+  }
+
+  packet.clear()
+  if @finder.poll(now, @timing) is some(probe) {
+    packet.extend(probe_header(@token, probe).encode())
+    packet.grow_to(probe.size, 0)
+    return true
+  }
+
+  piece = @outbox.cut(@size() - header_size, @window, now + @timing.timeout) else return false
+  packet.extend(piece_header(@token, piece).encode())
+  packet.extend(@outbox.buffer.slice(piece.offset, piece.offset + piece.size))
+  true
+}
+
+// Handles a packet from the receiver. Anything that isn't an acknowledgment from it is ignored.
+pub fn Sender.receive(edit self, packet: [u8]) {
+  header = wire.decode(packet) else return
+  if header.token != @token { return }
+
+  match header.kind {
+    :probe_ack => if PacketSize.of(header.size) is some(size) {
+      _ = @finder.probe_arrived(Probe { number: header.number, size })
+    }
+    :payload_ack => if header.offset <= @outbox.sent_to {
+      @outbox.acknowledge(header.number)
+      @outbox.confirm(header.offset)
+    }
+    :payload | :probe => {}
+  }
+}
+
+fn probe_header(token: u64, probe: Probe) -> Header {
+  Header { kind: :probe, size: probe.size, number: probe.number, token }
+}
+
+fn piece_header(token: u64, piece: Piece) -> Header {
+  size = u16(header_size + piece.size)
+  Header { kind: :payload, size, number: piece.number, token, offset: piece.offset }
+}

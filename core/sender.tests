@@ -1,0 +1,86 @@
+import ./receiver { Receiver }
+
+const token = 77
+const start = MonotonicTime.distant_past()
+
+fn stream(size: Int) -> List<u8> { List.filled_by(size, i => u8(i % 251)) }
+
+// Returns every packet that's ready, at `elapsed` after the start.
+fn Sender.flush(edit self, elapsed: Duration = 0s) -> List<List<u8>> {
+  var packets = List<List<u8>>(), packet = List<u8>()
+  while @poll(start + elapsed, edit packet) { packets.push(packet) }
+  packets
+}
+
+fn sizes_of(packets: [List<u8>]) -> List<Int> { packets.map(packet => packet.size) }
+
+// Gives the packets to a new receiver, and its replies to the sender. Returns what it passed on.
+fn Sender.deliver(edit self, packets: [List<u8>]) -> List<u8> {
+  var receiver = Receiver.new(token), output = List<u8>()
+  for packet in packets {
+    if receiver.receive(packet, edit output) is some(reply) { @receive(reply) }
+  }
+
+  output
+}
+
+// Returns a sender whose probe of 1472 bytes has been acknowledged.
+fn at_ceiling() -> Sender {
+  var sender = Sender.new(token)
+  _ = sender.deliver(sender.flush())
+  sender
+}
+
+// Senders have no ==, so this compares their finders, and what they send now and after a timeout.
+fn Sender.acts_like(self, other: Sender) -> Bool {
+  var a = copy self, b = copy other
+  a.finder == b.finder and a.flush() == b.flush() and a.flush(1s) == b.flush(1s)
+}
+
+test "data goes at the floor's size beside the first probe, which is only padding" {
+  var sender = Sender.new(token)
+  sender.write(stream(3000))
+  packets = sender.flush()
+  expect sizes_of(packets) == [1472, 1200, 1200, 669]
+  expect packets[0][header_size..].all(byte => byte == 0)
+  expect sender.queued() == 3000 and sender.deadline() == start + 1s
+  expect sender.deliver(packets) == stream(3000)
+  expect sender.queued() == 0 and sender.size() == 1472 and sender.status() == :settled
+}
+
+test "lost data is recut larger if the size has risen" {
+  var sender = Sender.new(token)
+  sender.write(stream(2000))
+  _ = sender.deliver(sender.flush()[..1])
+  packets = sender.flush(1s)
+  expect sizes_of(packets) == [1472, 574] and sender.deliver(packets) == stream(2000)
+}
+
+test "a sender with nothing to do sleeps until its next search" {
+  var sender = at_ceiling()
+  sender.write(stream(10))
+  _ = sender.deliver(sender.flush())
+  expect sender.flush() == [] and sender.deadline() == start + 10m
+}
+
+test "replies that are forged, reflected or impossible change nothing" {
+  var sender = Sender.new(token)
+  sender.write(stream(100))
+  packets = sender.flush()
+  before = sender
+  probe_ack = Header { kind: :probe_ack, size: 1472, number: 1, token }
+  forgeries = [
+    Header { ..probe_ack, token: token + 1 },
+    Header { ..probe_ack, number: 2 },
+    Header { ..probe_ack, size: 0 },
+    Header { kind: :payload_ack, size: 123, number: 0, token: token + 1, offset: 100 },
+    Header { kind: :payload_ack, size: 123, number: 0, token, offset: 101 },
+  ]
+
+  for header in forgeries { sender.receive(header.encode()) }
+  for packet in packets { sender.receive(packet) }
+  sender.receive([])
+  expect sender.acts_like(before)
+  sender.receive(probe_ack.encode())
+  expect sender.size() == 1472
+}
