@@ -88,6 +88,26 @@ pub fn Sender.receive(edit self, packet: [u8]) {
   }
 }
 
+// Handles a complaint, such as ICMP's "packet too big", that a hop can only carry `limit` bytes.
+// `quote` is the start of the packet that it refused. Both leave out the IP and UDP headers.
+//
+// Returns false, and changes nothing, unless the quote has the whole header of a packet that's
+// still in flight, and the limit is below that packet's size but not below the floor.
+pub fn Sender.receive_complaint(edit self, quote: [u8], limit: Int) -> Bool {
+  // Routers may pad a quote or append to it, so what follows the header isn't compared.
+  header = wire.decode(quote) else return false
+
+  if @finder.awaited() is some(probe) and probe_header(@token, probe) == header {
+    return @finder.probe_refused(probe, limit)
+  }
+
+  piece = @outbox.flying(header.number) else return false
+  if piece_header(@token, piece) != header { return false }
+  if not @finder.data_refused(header.size, limit) { return false }
+  @outbox.recall(header.number)
+  true
+}
+
 fn probe_header(token: u64, probe: Probe) -> Header {
   Header { kind: :probe, size: probe.size, number: probe.number, token }
 }

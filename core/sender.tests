@@ -84,3 +84,55 @@ test "replies that are forged, reflected or impossible change nothing" {
   sender.receive(probe_ack.encode())
   expect sender.size() == 1472
 }
+
+test "a complaint about a probe names the next size to try" {
+  var sender = Sender.new(token)
+  expect sender.receive_complaint(sender.flush()[0][..header_size], 1400)
+  expect sender.size() == 1200 and sizes_of(sender.flush()) == [1400]
+}
+
+test "complaints about data bring a fallback and a recut, with no wait" {
+  var sender = at_ceiling()
+  sender.write(stream(2998))
+  first = sender.flush()
+  expect sizes_of(first) == [1472, 1472, 123]
+  for packet in first[..2] { expect sender.receive_complaint(packet[..548], 1300) }
+  second = sender.flush()
+  expect sizes_of(second) == [1300, 1200, 1200, 567]
+  expect sender.deliver(first[2..] + second) == stream(2998) and sender.size() == 1300
+}
+
+test "a complaint that's wrong in any bit of the header, or quotes too little, changes nothing" {
+  var sender = at_ceiling()
+  sender.write(stream(5000))
+  quote = sender.flush()[1]
+  before = sender
+  for bit in 0..8 * header_size {
+    var forged = copy quote
+    forged[bit / 8] ^= u8(1) << (bit % 8)
+    expect not sender.receive_complaint(forged, 1300)
+  }
+
+  expect not sender.receive_complaint(quote[..header_size - 1], 1300)
+  expect not sender.receive_complaint(quote, each(-1, 1199, 1472))
+  expect sender.acts_like(before)
+  expect sender.receive_complaint(quote, 1300)
+}
+
+test "a complaint about a packet that's yet to be sent changes nothing" {
+  var sender = Sender.new(token)
+  sender.write(stream(5000))
+  var ahead = copy sender
+  for packet in ahead.flush() { expect not sender.receive_complaint(packet, 1300) }
+  expect sizes_of(sender.flush())[0] == 1472
+}
+
+test "a complaint can't be replayed, or made about a packet that arrived" {
+  var sender = at_ceiling()
+  sender.write(stream(5000))
+  packets = sender.flush()
+  _ = sender.deliver(packets[1..2])
+  expect not sender.receive_complaint(packets[1], 1300)
+  expect sender.receive_complaint(packets[2], 1400)
+  expect not sender.receive_complaint(packets[2], 1300)
+}
