@@ -1,3 +1,4 @@
+import ./pathsize { SizeRange }
 import ./route { Complaints, Hop, Tunnel }
 
 // A path that carries `capacity`, because of two nested tunnels that both treat complaints alike.
@@ -63,4 +64,95 @@ test "a route below the floor blocks the stream, which resumes when the route re
   simulation.route = tunneled(1400)
   simulation.run(1m)
   expect simulation.output == stream(10_000) and simulation.sender.size() == 1400
+}
+
+fn lossy(route: Route, loss: F64) -> Route {
+  Route { ..route, loss, jitter: 30ms, duplication: 0.02 }
+}
+
+test "with 5% lost each way, the exact size is still found in under 25 probes on average" {
+  var probes = 0
+  for capacity in 1200..=1472 {
+    var simulation = Simulation.new(lossy(tunneled(capacity), 0.05), capacity)
+    simulation.run(5m)
+    expect simulation.sender.size() == capacity
+    probes += simulation.probe_count()
+  }
+
+  expect probes < 25 * 273
+}
+
+test "heavy loss on a busy path isn't mistaken for a smaller limit" {
+  var simulation = Simulation.new(lossy(tunneled(1400), 0.2), each(0..5))
+  simulation.sender.write(stream(2_000_000))
+  simulation.run(30m)
+  expect simulation.output == stream(2_000_000)
+  expect simulation.sizes().is_sorted() and simulation.sender.size() == 1400
+}
+
+test "an outage in the middle of a transfer doesn't lower the size" {
+  var simulation = Simulation.new(tunneled(1472), 1)
+  simulation.sender.write(stream(500_000))
+  simulation.run(100ms)
+  simulation.route.loss = 1.0
+  simulation.run(each(3s, 10s, 5m))
+  simulation.route.loss = 0.0
+  simulation.run(2m)
+  expect simulation.sizes() == [1472] and simulation.output == stream(500_000)
+}
+
+test "the smallest and the largest sizes work" {
+  options = Options { range: SizeRange { floor: 32, ceiling: 65_535 } }
+  limit: u16 = each(32, 33, 65_534, 65_535)
+  var simulation = Simulation.new(Route { hops: [Hop { limit, is_silent: true }] }, 1, options)
+  simulation.run(1m)
+  simulation.sender.write(stream(140_000))
+  simulation.run(1s)
+  expect simulation.sender.size() == limit and simulation.output == stream(140_000)
+}
+
+type Capacity = Int where 1150 <= it <= 1500
+type Percent = Int where 0 <= it <= 100
+type Step = write(u16) | wait(u16) | reroute(Capacity, Complaints) | set_loss(Percent)
+type Steps = List<Step> where it.size <= 16
+
+test "whatever the path does, the stream arrives intact and the size is found" (
+  steps: Steps,
+  seed: Int,
+) {
+  var simulation = Simulation.new(lossy(tunneled(1472), 0.0), seed)
+  var rng = random.new(seed), written = List<u8>()
+  for step in steps {
+    match step {
+      :write(size) => {
+        bytes = rng.bytes(size)
+        simulation.sender.write(bytes)
+        written.extend(bytes)
+      }
+      :wait(ms) => simulation.run(Int(ms) * 1ms)
+      :reroute(capacity, complaints) => simulation.route.hops = tunneled(capacity, complaints).hops
+      :set_loss(percent) => simulation.route.loss = F64(percent) / 100.0
+    }
+
+    expect written.starts_with(simulation.output)
+  }
+
+  // Only full packets can show that the path has shrunk, so some are sent last.
+  simulation.route = lossy(tunneled(1350), 0.0)
+  simulation.run(1m)
+  simulation.sender.write(stream(5000))
+  simulation.run(15m)
+  expect simulation.output == written + stream(5000) and simulation.sender.queued() == 0
+  expect simulation.sender.size() == 1350
+
+  // Each rise came straight after the acknowledgment of that size.
+  var size = 1200
+  for at, entry in simulation.log {
+    :size_changed(new_size) = entry.event else continue
+    if new_size > size {
+      expect simulation.log[at - 1].event == :probe_acknowledged(new_size)
+    }
+
+    size = new_size
+  }
 }
