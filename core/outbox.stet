@@ -24,10 +24,25 @@ pub type Outbox {
   // These are in the order they were sent, and their numbers run up to `next_number`.
   flights: Deque<Flight> = Deque(),
   next_number: u32 = 0,
+  // Every piece that has been acknowledged.
+  pub readonly acknowledged: ProofOnly<List<Piece>> = proof_only([]),
 }
   claim @buffer.start <= @sent_to <= @buffer.end
   claim every span in @resend.items() { span.start < span.end <= @sent_to }
   claim every flight in @flights.items() { flight.piece.offset + flight.piece.size <= @sent_to }
+  // No byte is lost or repeated: from when it's sent until it's confirmed, it's in exactly one
+  // place.
+  claim every at: Int {
+    if at >= @buffer.start {
+      @resend.items().count(span => span.start <= at < span.end)
+          + @flights.items().count(flight => flight.fate is :flying and flight.piece.covers(at))
+          + @acknowledged.count(piece => piece.covers(at))
+        == Int(at < @sent_to)
+    }
+  }
+  claim every method except [acknowledge] { @acknowledged == old @acknowledged }
+  claim every method except [confirm] { @buffer.start == old @buffer.start }
+  claim every method except [write] { @buffer.written == old @buffer.written }
 
 pub fn Outbox.new() -> Outbox { Outbox {} }
 
@@ -38,34 +53,23 @@ pub fn Outbox.write(edit self, bytes: [u8]) { @buffer.write(bytes) }
 pub fn Outbox.cut(edit self, room: PayloadSize, window: Size, due: MonotonicTime) -> Piece? {
   claim if result is some(piece) {
     piece.size <= room and @buffer.start <= piece.offset <= @buffer.end - piece.size
+  } else {
+    @resend.is_empty() and (@sent_to == @buffer.end or @sent_to - @buffer.start >= window)
   }
 
-  span = try (@cut_lost(room) else @cut_new(room, window))
+  var span = Span { start: @sent_to, end: min(@sent_to + room, @buffer.end) }
+  if cut_lost(edit @resend, @buffer.start, room) is some(lost) {
+    span = lost
+  } else if @can_send_new(window) {
+    @sent_to = span.end
+  } else {
+    return none
+  }
+
   piece = Piece { number: @next_number, offset: span.start, size: span.end - span.start }
   @flights.push_back(Flight { piece, due })
   @next_number = @next_number +% 1
   piece
-}
-
-fn Outbox.cut_lost(edit self, room: PayloadSize) -> Span? {
-  while @resend.pop_front() is some(span) {
-    // A packet may have arrived although its acknowledgment didn't.
-    start = max(span.start, @buffer.start)
-    if start >= span.end { continue }
-
-    end = min(start + room, span.end)
-    if end < span.end { @resend.push_front(Span { start: end, end: span.end }) }
-    return Span { start, end }
-  }
-
-  none
-}
-
-fn Outbox.cut_new(edit self, room: PayloadSize, window: Size) -> Span? {
-  if not @can_send_new(window) { return none }
-  start = @sent_to
-  @sent_to = min(start + room, @buffer.end)
-  Span { start, end: @sent_to }
 }
 
 fn Outbox.can_send_new(self, window: Size) -> Bool {
@@ -74,7 +78,15 @@ fn Outbox.can_send_new(self, window: Size) -> Bool {
 
 // Records that a piece arrived, if it's in flight.
 pub fn Outbox.acknowledge(edit self, number: u32) {
-  if @find_flying(number) is some(at) { @flights[at].fate = :arrived }
+  claim if (old self).flying(number) is some(piece) {
+    @acknowledged == old @acknowledged + [piece]
+  } else {
+    identical(self, old self)
+  }
+
+  at = @find_flying(number) else return
+  @flights[at].fate = :arrived
+  @acknowledged = proof_only(@acknowledged + [@flights[at].piece])
 }
 
 // Records that the far end has every byte before `offset`.
@@ -91,7 +103,7 @@ pub fn Outbox.flying(self, number: u32) -> Piece? { @flights[try @find_flying(nu
 pub fn Outbox.recall(edit self, number: u32) {
   at = @find_flying(number) else return
   @flights[at].fate = :refused
-  @requeue(@flights[at].piece)
+  requeue(edit @resend, @flights[at].piece)
 }
 
 // Returns what became of the oldest piece, if that's known or it's overdue. A lost piece goes back
@@ -103,7 +115,7 @@ pub fn Outbox.next_outcome(edit self, now: MonotonicTime) -> Outcome? {
       :arrived => return :arrived(piece.size)
       :refused => {}
       :flying => {
-        @requeue(piece)
+        requeue(edit @resend, piece)
         return :lost(piece.size)
       }
     }
@@ -130,14 +142,31 @@ fn Outbox.find_flying(self, number: u32) -> Size? {
   if 0 <= at < @flights.size and @flights[at].fate is :flying { at } else { none }
 }
 
-fn Outbox.requeue(edit self, piece: Piece) {
-  proved require piece.offset + piece.size <= @sent_to
+// Takes up to `room` bytes from the front of the queue. It skips any before `confirmed`, since a
+// packet may have arrived although its acknowledgment didn't.
+fn cut_lost(edit resend: Deque<Span>, confirmed: Size, room: PayloadSize) -> Span? {
+  while resend.pop_front() is some(span) {
+    start = max(span.start, confirmed)
+    if start >= span.end { continue }
 
-  var start = piece.offset
-  if @resend.last() is some(last) and last.end == start {
-    start = last.start
-    _ = @resend.pop_back()
+    end = min(start + room, span.end)
+    if end < span.end { resend.push_front(Span { start: end, end: span.end }) }
+    return Span { start, end }
   }
 
-  @resend.push_back(Span { start, end: piece.offset + piece.size })
+  none
 }
+
+fn requeue(edit resend: Deque<Span>, piece: Piece) {
+  proved require piece.offset + piece.size <= 1 << 56
+
+  var start = piece.offset
+  if resend.last() is some(last) and last.end == start {
+    start = last.start
+    _ = resend.pop_back()
+  }
+
+  resend.push_back(Span { start, end: piece.offset + piece.size })
+}
+
+spec fn Piece.covers(self, at: Int) -> Bool { @offset <= at < @offset + @size }
