@@ -1,6 +1,7 @@
 import bytes
 
-// The estimate adds an allocation's overhead. In a built program's list, these take 48 and 216.
+// The estimate has some overhead, which grows with proof-only fields. In a built program's list, a
+// Finder takes 48 bytes and a Sender 216.
 test "a destination's record is small, and is again after it has carried data" {
   expect bytes.memory_size(Finder.new()) is some(size) and size <= 64
 
@@ -11,5 +12,6 @@ test "a destination's record is small, and is again after it has carried data" {
   }
 
   expect output.size == 1_000_000
-  expect bytes.memory_size(sender) is some(size) and size <= 240
+  expect bytes.memory_size(sender) == bytes.memory_size(Sender.new(1))
+  expect bytes.memory_size(sender) is some(size) and size <= 256
 }

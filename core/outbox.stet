@@ -43,6 +43,11 @@ pub type Outbox {
   claim every method except [acknowledge] { @acknowledged == old @acknowledged }
   claim every method except [confirm] { @buffer.start == old @buffer.start }
   claim every method except [write] { @buffer.written == old @buffer.written }
+  claim every method except [cut] {
+    every piece: Piece {
+      if @remembers(piece) { (old self).remembers(piece) }
+    }
+  }
 
 pub fn Outbox.new() -> Outbox { Outbox {} }
 
@@ -55,6 +60,10 @@ pub fn Outbox.cut(edit self, room: PayloadSize, window: Size, due: MonotonicTime
     piece.size <= room and @buffer.start <= piece.offset <= @buffer.end - piece.size
   } else {
     @resend.is_empty() and (@sent_to == @buffer.end or @sent_to - @buffer.start >= window)
+  }
+
+  claim every piece: Piece {
+    if @remembers(piece) { (old self).remembers(piece) or result == piece }
   }
 
   var span = Span { start: @sent_to, end: min(@sent_to + room, @buffer.end) }
@@ -167,6 +176,11 @@ fn requeue(edit resend: Deque<Span>, piece: Piece) {
   }
 
   resend.push_back(Span { start, end: piece.offset + piece.size })
+}
+
+// Whether a piece is among those that have been cut, and haven't yet had their outcomes.
+pub spec fn Outbox.remembers(self, piece: Piece) -> Bool {
+  any flight in @flights.items() { flight.piece == piece }
 }
 
 spec fn Piece.covers(self, at: Int) -> Bool { @offset <= at < @offset + @size }

@@ -20,7 +20,18 @@ pub type Sender {
   window: Size,
   finder: Finder,
   outbox: Outbox = Outbox.new(),
+  // The header of every packet that `poll` has returned.
+  sent: ProofOnly<List<Header>> = proof_only([]),
 }
+  claim if @finder.awaited() is some(probe) { @sent.has(probe_header(@token, probe)) }
+  claim every piece: Piece {
+    if @outbox.remembers(piece) { @sent.has(piece_header(@token, piece)) }
+  }
+  claim every pub method except [poll] { @sent == old @sent }
+  claim every pub method except [write] { @written() == (old self).written() }
+  claim every pub method except [receive] { @size() <= (old self).size() }
+  claim every pub method except [poll, receive_complaint] { @size() >= (old self).size() }
+  claim every pub method except [poll] { @finder.strikes() <= (old @finder).strikes() }
 
 // The token goes in every packet, and is what keeps strangers from forging replies and complaints.
 // Choose a random one for each stream, and give the same one to the Receiver.
@@ -42,7 +53,11 @@ pub fn Sender.status(self) -> Status { @finder.status() }
 pub fn Sender.queued(self) -> Size { @outbox.buffer.end - @outbox.buffer.start }
 
 // Adds bytes to the end of the stream.
-pub fn Sender.write(edit self, bytes: [u8]) { @outbox.write(bytes) }
+pub fn Sender.write(edit self, bytes: [u8]) {
+  claim @written() == (old self).written() + bytes
+
+  @outbox.write(bytes)
+}
 
 // Returns when to call `poll` next, unless something arrives or is written first. It may be in the
 // past.
@@ -51,7 +66,31 @@ pub fn Sender.deadline(self) -> MonotonicTime { min(@finder.deadline(), @outbox.
 // Replaces `packet` with the next one to send, or returns false if there's none for now. Call it
 // until it does.
 pub fn Sender.poll(edit self, now: MonotonicTime, edit packet: List<u8>) -> Bool {
+  claim if result {
+    wire.decode(packet) is some(header)
+      and header.size == packet.size
+      and @sent == old @sent + [header]
+  } else {
+    @sent == old @sent
+  }
+
+  // Data fits the working size, and has the bytes that were written at its offset.
+  claim if result and wire.decode(packet) is some(header) and header.kind is not :probe {
+    packet.size <= @size()
+      and packet[header_size..]
+        == @written()[header.offset..header.offset + packet.size - header_size]
+  }
+
+  // The working size falls only when at least the third probe of that size in a row is lost.
+  claim @finder.strikes() <= (old @finder).strikes() + Int((old @finder).is_overdue(now))
+  claim if @size() < (old self).size() {
+    (old @finder).is_overdue(now) and (old @finder).strikes() >= 2
+  }
+
   while @outbox.next_outcome(now) is some(outcome) {
+    invariant if @finder.is_overdue(now) { (old @finder).is_overdue(now) }
+    invariant @finder.strikes() <= (old @finder).strikes() and @size() == (old self).size()
+
     match outcome {
       :arrived(size) => @finder.data_arrived(u16(header_size + size))
       :lost(size) => @finder.data_lost(u16(header_size + size))
@@ -62,17 +101,27 @@ pub fn Sender.poll(edit self, now: MonotonicTime, edit packet: List<u8>) -> Bool
   if @finder.poll(now, @timing) is some(probe) {
     packet.extend(probe_header(@token, probe).encode())
     packet.grow_to(probe.size, 0)
+    @sent = proof_only(@sent + [probe_header(@token, probe)])
     return true
   }
 
   piece = @outbox.cut(@size() - header_size, @window, now + @timing.timeout) else return false
   packet.extend(piece_header(@token, piece).encode())
   packet.extend(@outbox.buffer.slice(piece.offset, piece.offset + piece.size))
+  @sent = proof_only(@sent + [piece_header(@token, piece)])
   true
 }
 
 // Handles a packet from the receiver. Anything that isn't an acknowledgment from it is ignored.
 pub fn Sender.receive(edit self, packet: [u8]) {
+  // The working size rises only to that of a probe that was sent, and that this acknowledges.
+  claim if @size() > (old self).size() {
+    wire.decode(packet) is some(ack)
+      and ack.kind is :probe_ack
+      and ack.size == @size()
+      and @sent.has(Header { ..ack, kind: :probe, offset: 0 })
+  }
+
   header = wire.decode(packet) else return
   if header.token != @token { return }
 
@@ -94,6 +143,18 @@ pub fn Sender.receive(edit self, packet: [u8]) {
 // Returns false, and changes nothing, unless the quote has the whole header of a packet that's
 // still in flight, and the limit is below that packet's size but not below the floor.
 pub fn Sender.receive_complaint(edit self, quote: [u8], limit: Int) -> Bool {
+  // A complaint about a packet that wasn't sent changes nothing.
+  claim if result {
+    wire.decode(quote) is some(header) and @sent.has(header)
+  } else {
+    identical(self, old self)
+  }
+
+  // One about a packet that wasn't thought to fit never lowers the working size.
+  claim if @size() < (old self).size() {
+    wire.decode(quote) is some(header) and limit < header.size <= (old self).size()
+  }
+
   // Routers may pad a quote or append to it, so what follows the header isn't compared.
   header = wire.decode(quote) else return false
 
@@ -116,3 +177,6 @@ fn piece_header(token: u64, piece: Piece) -> Header {
   size = u16(header_size + piece.size)
   Header { kind: :payload, size, number: piece.number, token, offset: piece.offset }
 }
+
+// Every byte that has been written.
+spec fn Sender.written(self) -> [u8] { @outbox.buffer.written }
