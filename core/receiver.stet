@@ -28,12 +28,27 @@ pub type Receiver {
 
 // `max_held` is the most memory to spend on pieces that come early. Any more are treated as lost.
 pub fn Receiver.new(token: u64, max_held: Size = 1 << 20) -> Receiver {
+  claim result.received == 0 and every stream: [u8] { result.agrees_with(stream) }
+
   Receiver { token, max_held }
 }
 
 // Handles a packet from the sender, and appends any bytes that are now in order to `output`.
 // Returns the acknowledgment to send back, or none if the packet is ignored.
 pub fn Receiver.receive(edit self, packet: [u8], edit output: List<u8>) -> [u8; header_size]? {
+  // If every piece is cut from one stream, however they overlap, the output is that stream's next
+  // bytes.
+  claim every stream: [u8] {
+    if (old self).agrees_with(stream) and @is_genuine(packet, stream) {
+      @agrees_with(stream) and output == old output + stream[old @received..@received]
+    }
+  }
+
+  // Only a whole probe is acknowledged as one.
+  claim if result is some(reply) and wire.decode(reply) is some(ack) and ack.kind is :probe_ack {
+    ack.size == packet.size and wire.decode(packet) == Header { ..ack, kind: :probe }
+  }
+
   header = try wire.decode(packet)
 
   // A probe that was cut short on its way mustn't vouch for its size.
@@ -51,6 +66,13 @@ pub fn Receiver.receive(edit self, packet: [u8], edit output: List<u8>) -> [u8; 
 
 // Returns false if there's no room for the piece.
 fn Receiver.accept(edit self, offset: Size, bytes: [u8], edit output: List<u8>) -> Bool {
+  claim @received >= old @received and @token == old @token
+  claim every stream: [u8] {
+    if (old self).agrees_with(stream) and is_part_of(stream, offset, bytes) {
+      @agrees_with(stream) and output == old output + stream[old @received..@received]
+    }
+  }
+
   if offset + bytes.size > max_offset { return false }
   if offset > @received {
     if @held + bytes.size + piece_overhead > @max_held { return false }
@@ -61,6 +83,13 @@ fn Receiver.accept(edit self, offset: Size, bytes: [u8], edit output: List<u8>) 
 
   @pass_on(offset, bytes, edit output)
   while @early.peek() is some(next) and next.offset <= @received {
+    invariant @received >= old @received
+    invariant every stream: [u8] {
+      if (old self).agrees_with(stream) and is_part_of(stream, offset, bytes) {
+        @agrees_with(stream) and output == old output + stream[old @received..@received]
+      }
+    }
+
     piece = @early.pop(comes_first) else panic("the heap has a first piece")
     @held -= piece.bytes.size + piece_overhead
     @pass_on(piece.offset, piece.bytes, edit output)
@@ -79,3 +108,21 @@ fn Receiver.pass_on(edit self, offset: Size, bytes: [u8], edit output: List<u8>)
 }
 
 fn comes_first(a: Early, b: Early) -> Bool { a.offset < b.offset }
+
+// Whether all that the receiver has passed on or holds could have come from this stream.
+spec fn Receiver.agrees_with(self, stream: [u8]) -> Bool {
+  @received <= stream.size
+    and every piece in @early.unordered() { is_part_of(stream, piece.offset, piece.bytes) }
+}
+
+// Whether any data that the packet has under this receiver's token is from the stream.
+spec fn Receiver.is_genuine(self, packet: [u8], stream: [u8]) -> Bool {
+  header = wire.decode(packet) else return true
+  header.token != @token
+    or header.kind is not :payload
+    or is_part_of(stream, header.offset, packet[header_size..])
+}
+
+spec fn is_part_of(stream: [u8], offset: Size, bytes: [u8]) -> Bool {
+  offset + bytes.size <= stream.size and bytes == stream[offset..offset + bytes.size]
+}
