@@ -58,6 +58,25 @@ fn measure_stream(megabytes: Int) {
   Console.print("{receiver.received >> 20} MiB sent and received in {Clock.monotonic() - began}")
 }
 
+// Queues everything at once behind a wide window, on a lossy route whose limit keeps changing.
+fn measure_recutting(megabytes: Int) {
+  began = Clock.monotonic()
+  bytes = List.filled_by(megabytes << 20, i => u8(i % 251))
+  options = Options { range: SizeRange { ceiling: 65_535 }, window: 1 << 19 }
+  var simulation = Simulation.new(Route { hops: [], loss: 0.02, jitter: 10ms }, 1, options)
+  simulation.sender.write(bytes)
+  var changes = 0
+  while simulation.sender.queued() > 0 {
+    limit = u16(1200 + (64_335 >> (changes % 12)))
+    simulation.route.hops = [Hop { limit, is_silent: changes % 2 == 0 }]
+    simulation.run(1m)
+    changes += 1
+  }
+
+  verdict = if simulation.output == bytes { "intact" } else { "DAMAGED" }
+  Console.print("{megabytes} MiB {verdict} after {changes} routes, in {Clock.monotonic() - began}")
+}
+
 fn main() {
   for range in [SizeRange {}, SizeRange { ceiling: 8972 }] {
     for loss_percent in [0, 1, 5, 15, 30] { measure_search(range, loss_percent) }
@@ -65,4 +84,5 @@ fn main() {
 
   measure_destinations(1_000_000)
   measure_stream(4096)
+  measure_recutting(1024)
 }
