@@ -16,3 +16,20 @@
 5. No data packet is larger than the working size.
 6. When the path's limit shrinks, even silently, my data gets moving again.
 7. Finding the size takes few probes, and a small record for each destination.
+
+## Other rules
+- A complaint is believed only while its packet is in flight, and only once. One that comes after the
+  packet was acknowledged or timed out is ignored.
+- A complaint has to quote the packet's whole 23-byte header. What follows that isn't compared.
+- A complaint is ignored if its limit is below the floor, or isn't below the packet's size.
+- A complaint's limit is never used for data until a probe of that size is acknowledged. Until then a
+  sender that has fallen back uses the floor.
+- A probe's acknowledgment that comes after its timeout is ignored.
+- However bad the loss, 32 misses rule a size out.
+- The working size never goes below the floor. If the floor doesn't get through and tiny probes do, the
+  status is `blocked`, and data is kept and resent until the path recovers.
+- An idle sender doesn't notice that its path has shrunk. It finds out when it next loses data.
+- On a dead path, probing slows to one tiny probe every 65 timeouts. Data is resent at every timeout.
+- Bytes whose acknowledgment was lost may cross the wire twice. The receiver passes them on once.
+- A receiver spends at most 1 MiB, by default, on pieces that come early, and doesn't acknowledge any
+  that it has no room for.
