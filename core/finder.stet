@@ -54,6 +54,8 @@ pub type Finder {
   claim every pub method except [probe_arrived] { @size() <= (old self).size() }
   // Only an overdue probe or a complaint lowers it.
   claim every pub method except [poll, probe_refused, data_refused] { @size() >= (old self).size() }
+  // Losses of one size are never held against another.
+  claim every pub method { @size() == (old self).size() or @strikes() == 0 }
   // Only `poll` sends a probe, or counts one as lost.
   claim every pub method except [poll] {
     (@awaited() is none or @awaited() == (old self).awaited())
