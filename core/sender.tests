@@ -136,3 +136,18 @@ test "a complaint can't be replayed, or made about a packet that arrived" {
   expect sender.receive_complaint(packets[2], 1400)
   expect not sender.receive_complaint(packets[2], 1300)
 }
+
+test "the deadline has passed whenever there's something to send or to note" {
+  var sender = at_ceiling()
+  sender.write(stream(3000))
+  expect sender.deadline() <= start
+  packets = sender.flush(5s)
+  expect sender.deadline() == start + 6s
+  _ = sender.deliver(packets[..1])
+  expect sender.deadline() <= start
+  expect sender.flush(5s) == [] and sender.deadline() == start + 6s
+
+  // The floor is the limit, so the recut data is all that's due.
+  expect sender.receive_complaint(packets[1], 1200) and sender.status() == :settled
+  expect sender.deadline() <= start
+}
