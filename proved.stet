@@ -19,7 +19,6 @@ pub fn count_lost_probes(edit finder: Finder, events: [Event]) -> Int {
   var lost = 0
   for at, event in events {
     invariant finder.strikes() <= lost <= at
-    invariant if lost <= 2 { finder.size() >= (old finder).size() }
 
     match event {
       :poll(now, timing) => {

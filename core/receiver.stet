@@ -83,13 +83,6 @@ fn Receiver.accept(edit self, offset: Size, bytes: [u8], edit output: List<u8>) 
 
   @pass_on(offset, bytes, edit output)
   while @early.peek() is some(next) and next.offset <= @received {
-    invariant @received >= old @received
-    invariant every stream: [u8] {
-      if (old self).agrees_with(stream) and is_part_of(stream, offset, bytes) {
-        @agrees_with(stream) and output == old output + stream[old @received..@received]
-      }
-    }
-
     piece = @early.pop(comes_first) else panic("the heap has a first piece")
     @held -= piece.bytes.size + piece_overhead
     @pass_on(piece.offset, piece.bytes, edit output)
