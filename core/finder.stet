@@ -156,6 +156,9 @@ pub fn Finder.data_arrived(edit self, size: u16) {
 // Reports that a data packet of this size was lost. That never lowers the working size by itself,
 // but a run of losses has it probed again.
 pub fn Finder.data_lost(edit self, size: u16) {
+  // A packet that was cut before a fallback says nothing about the size that replaced it.
+  claim if size > (old self).size() { identical(self, old self) }
+
   if size > @size() or @search.is_checking() { return }
   if @unexplained_losses + 1 < @loss.misses_needed() {
     @unexplained_losses += 1

@@ -24,6 +24,35 @@ test "a lost size is repeated only after something smaller has got through" {
   expect rig.finder.size() == 1400 and rig.finder.status() == :settled
 }
 
+// Searches a path that carries 1400 bytes, and loses the first `lost` witnesses. Returns how many
+// probes it took to rule out 1401.
+fn tries_after_losing_witnesses(lost: Int) -> Int {
+  var rig = Rig {}, witnesses = 0, tries = 0
+  while rig.finder.status() is :searching {
+    rig.now = max(rig.now, rig.finder.deadline())
+    probe = rig.finder.poll(rig.now) else continue
+    tries += Int(probe.size == 1401)
+    witnesses += Int(probe.size == min_size)
+    is_lost = if probe.size == min_size { witnesses <= lost } else { probe.size > 1400 }
+    if not is_lost { expect rig.finder.probe_arrived(probe) }
+  }
+
+  expect rig.finder.size() == 1400
+  tries
+}
+
+// Each lost witness is background loss, so a size gets more tries. After the fourth in a row it's
+// an outage, which adds none. The counts are from the formula in loss.tests.
+test tries_after_losing_witnesses {
+  0   => 5
+  1   => 6
+  2   => 6
+  3   => 7
+  4   => 8
+  5   => 8
+  100 => 8
+}
+
 test "one probe is out at a time, until its timeout" {
   var finder = Finder.new()
   start = Clock.monotonic()
@@ -86,6 +115,13 @@ test "a run of lost data has the working size checked, and a shrunken path searc
   expect rig.finder.size() == 1472
   expect rig.run(1m, 1300)[..6] == [1472, 32, 1472, 32, 1472, 1336]
   expect rig.finder.size() == 1300
+}
+
+test "packets that were cut before a fallback aren't held against the new size" {
+  var rig = settled_at(1300)
+  before = rig.finder
+  rig.lose_data(max_misses, each(1301, 1472))
+  expect rig.finder == before and rig.run(1m, 1300) == []
 }
 
 test "small packets that arrive don't excuse large ones that are lost" {
