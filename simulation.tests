@@ -66,6 +66,16 @@ test "a route below the floor blocks the stream, which resumes when the route re
   expect simulation.output == stream(10_000) and simulation.sender.size() == 1400
 }
 
+test "a route that's below the floor from the start is blocked, even with nothing to send" {
+  options = Options { range: SizeRange { ceiling: each(1200, 1201, 1472) } }
+  route = tunneled(each(32, 1170, 1199), each(Complaints.all))
+  var simulation = Simulation.new(route, 1, options)
+  simulation.run(1m)
+  expect simulation.sender.status() == :blocked and simulation.sender.size() == 1200
+  simulation.run(1h)
+  expect simulation.sender.status() == :blocked
+}
+
 fn lossy(route: Route, loss: F64) -> Route {
   Route { ..route, loss, jitter: 30ms, duplication: 0.02 }
 }

@@ -74,7 +74,7 @@ pub fn Finder.size(self) -> PacketSize { @search.size }
 pub fn Finder.status(self) -> Status {
   claim if result is :settled { @strikes() == 0 }
 
-  if @search.is_blocked { return :blocked }
+  if @search.floor is :blocked { return :blocked }
   if @search.next_size() is none { :settled } else { :searching }
 }
 

@@ -7,12 +7,17 @@
 // search carries on upward.
 //
 // The working size can become a suspect too. If it's ruled out, the search falls back to the floor
-// and works its way up again.
+// and works its way up again. The floor is used on trust meanwhile, and is probed last if nothing
+// larger gets through.
 
 must not panic
 
 import ./loss { max_misses, min_misses }
 import ./sizes { PacketSize, SizeRange }
+
+// What probes have shown of the floor since the search began, or last fell back. It's `carried`
+// once a probe of any size in the range has arrived.
+pub type Floor = untried | carried | blocked
 
 pub type Search {
   pub readonly range: SizeRange,
@@ -25,8 +30,7 @@ pub type Search {
   pub readonly misses: u8 = 0,
   // The suspect before this one, which bounds the search again if this one is cleared.
   earlier_suspect: PacketSize? = none,
-  // Whether even the floor has been ruled out.
-  pub readonly is_blocked: Bool = false,
+  pub readonly floor: Floor = :untried,
 }
   claim @range.floor <= @size <= @limit <= @range.ceiling
   claim if @suspect is some(suspect) { @size <= suspect <= @limit } else { @misses == 0 }
@@ -34,6 +38,7 @@ pub type Search {
     @suspect is some(suspect) and suspect < earlier <= @limit
   }
   claim @misses < max_misses
+  claim @floor is :carried or @size == @range.floor
 
 pub fn Search.new(range: SizeRange) -> Search {
   Search { range, size: range.floor, limit: range.ceiling }
@@ -43,7 +48,7 @@ pub fn Search.new(range: SizeRange) -> Search {
 pub fn Search.next_size(self) -> PacketSize? {
   claim if result is some(next) { @size <= next <= @limit }
 
-  suspect = @suspect else return if @limit > @size { @limit } else { none }
+  suspect = @suspect else return if @limit > @size or @floor is :untried { @limit } else { none }
   if suspect - @size <= 1 { suspect } else { @size + (suspect - @size) / 2 }
 }
 
@@ -57,7 +62,7 @@ pub fn Search.note_arrival(edit self) -> u8 {
   claim result < max_misses
 
   arrived = @next_size() else return 0
-  if replace(edit @is_blocked, false) { @limit = @range.ceiling }
+  if replace(edit @floor, :carried) is :blocked { @limit = @range.ceiling }
   if @suspect != arrived {
     @size = arrived
     return 0
@@ -82,10 +87,11 @@ pub fn Search.note_miss(edit self, misses_needed: u8) {
   } else if @size > @range.floor {
     // The old size stays a suspect, so it's soon won back if this was bad luck after all.
     @size = @range.floor
+    @floor = :untried
     @misses = 0
   } else {
     @start_over(@range.floor)
-    @is_blocked = true
+    @floor = :blocked
   }
 }
 

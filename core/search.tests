@@ -56,8 +56,21 @@ test "reopening costs three probes if the path is the same, and finds a path tha
   expect search.run(1472) == []
 }
 
-test "a range of one size needs no probe" {
-  expect Search.new(SizeRange { floor: 1280, ceiling: 1280 }).next_size() is none
+test "a range of one size needs one probe" {
+  var search = Search.new(SizeRange { floor: 1280, ceiling: 1280 })
+  expect search.run(1280) == [1280]
+}
+
+fn search_to_1204(path_size: Int) -> (List<Int>, Floor) {
+  var search = Search.new(SizeRange { ceiling: 1204 })
+  probed = search.run(path_size)
+  (probed, search.floor)
+}
+
+test "the floor is probed last, and only if nothing larger got through" {
+  expect search_to_1204(1201) == ([1204, 1202, 1201, 1202, 1202], :carried)
+  expect search_to_1204(1200) == ([1204, 1202, 1201, 1201, 1201, 1200], :carried)
+  expect search_to_1204(1199) == ([1204, 1202, 1201, 1201, 1201, 1200, 1200, 1200], :blocked)
 }
 
 fn settled_at(path_size: Int) -> Search {
@@ -100,14 +113,11 @@ test "a doubt in the middle of a search only interrupts it" {
 
 test "a path below the floor is reported, until the floor gets through again" {
   var search = settled_at(1400)
-  for _ in 0..2 {
-    search.doubt()
-    _ = search.run(1000)
-  }
-
-  expect search.is_blocked and search.size == 1200
   search.doubt()
-  expect search.run(1472) == [1200, 1472] and not search.is_blocked
+  _ = search.run(1000)
+  expect search.floor == :blocked and search.size == 1200
+  search.doubt()
+  expect search.run(1472) == [1200, 1472] and search.floor == :carried
 }
 
 test "a complaint's limit is probed before it's used" {
@@ -121,6 +131,12 @@ test "a complaint may overstate the limit" {
   var search = Search.new(SizeRange {})
   search.note_complaint(1472, 1440)
   expect search.run(1390)[0] == 1440 and search.size == 1390
+}
+
+test "a complaint that names the floor doesn't vouch for it" {
+  var search = settled_at(1472)
+  search.note_complaint(1472, 1200)
+  expect search.run(1170) == [1200, 1200, 1200] and search.floor == :blocked
 }
 
 test "a complaint about a larger packet only casts doubt on the working size" {

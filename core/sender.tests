@@ -147,7 +147,9 @@ test "the deadline has passed whenever there's something to send or to note" {
   expect sender.deadline() <= start
   expect sender.flush(5s) == [] and sender.deadline() == start + 6s
 
-  // The floor is the limit, so the recut data is all that's due.
-  expect sender.receive_complaint(packets[1], 1200) and sender.status() == :settled
+  // Once the probe of the floor is out, the recut data is all that's due.
+  var probe = List<u8>()
+  expect sender.receive_complaint(packets[1], 1200) and sender.poll(start + 5s, edit probe)
+  expect wire.decode(probe)?.kind == :probe and sender.finder.deadline() == start + 6s
   expect sender.deadline() <= start
 }

@@ -7,6 +7,6 @@ pub const min_size = 32
 
 pub type PacketSize = u16 where it >= min_size
 
-// The range to search. The floor is used without being probed, and nothing above the ceiling is
-// ever sent. The defaults are QUIC's minimum, and what Ethernet leaves for UDP over IPv4.
+// The range to search. The floor is used before it has been probed, and nothing above the ceiling
+// is ever sent. The defaults are QUIC's minimum, and what Ethernet leaves for UDP over IPv4.
 pub data SizeRange { floor: PacketSize = 1200, ceiling: PacketSize = 1472 } where floor <= ceiling
