@@ -28,6 +28,8 @@
 - However bad the loss, 32 misses rule a size out.
 - The working size never goes below the floor. If the floor doesn't get through and tiny probes do, the
   status is `blocked`, and data is kept and resent until the path recovers.
+- A blocked path stops being `blocked` as soon as a probe or a data packet of the floor's size arrives.
+  With no data to send, the floor is tried again once in each search interval.
 - A search that finds nothing above the floor probes the floor too, before it settles there.
 - An idle sender doesn't notice that its path has shrunk. It finds out when it next loses data.
 - On a dead path, probing slows to one tiny probe every 65 timeouts. Data is resent at every timeout.

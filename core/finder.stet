@@ -111,7 +111,10 @@ pub fn Finder.poll(edit self, now: MonotonicTime, timing: Timing = Timing {}) ->
 
   if @search.next_size() is none { @search.reopen() }
   next = @search.next_size()
-  if next != @size() { @next_search = now + timing.search_interval }
+
+  // Checking a size that has worked doesn't put off the next search.
+  is_check = next == @size() and @search.floor is :carried
+  if not is_check { @next_search = now + timing.search_interval }
   if next is none { return none }
 
   is_repeat = next == @search.suspect and @search.misses > 0
@@ -147,7 +150,9 @@ pub fn Finder.data_arrived(edit self, size: u16) {
   }
 
   // A full packet is as good as a probe of the working size.
-  if size == @size() and @search.is_checking() {
+  if size != @size() { return }
+  if @search.floor is :blocked { @search.doubt() }
+  if @search.is_checking() {
     @loss.add_losses(@search.note_arrival())
     @stop_waiting()
   }

@@ -181,6 +181,39 @@ test "a path that's below the floor is blocked" {
   expect rig.finder.status() == :blocked and rig.finder.size() == 1200
 }
 
+fn blocked(ceiling: PacketSize = 1472) -> Rig {
+  var rig = Rig { finder: Finder.new(SizeRange { ceiling }) }
+  _ = rig.run(1m, 1170)
+  expect rig.finder.status() == :blocked
+  rig
+}
+
+test "a blocked path is tried again once in each search interval, at the floor" {
+  var rig = blocked(each(1200, 1472))
+  for _ in 0..6 {
+    expect rig.finder.deadline() > rig.now + 9m
+    rig.now = rig.finder.deadline()
+    expect Set.of(rig.run(1m, 1170)) == Set.of([1200, min_size])
+    expect rig.finder.status() == :blocked
+  }
+}
+
+test "an idle path that was blocked is found to have recovered, even just to the floor" {
+  ceiling: PacketSize = each(1200, 1472)
+  path_size = each(1200, 1201, 1472)
+  var rig = blocked(ceiling)
+  _ = rig.run(11m, path_size)
+  expect rig.finder.status() == :settled and rig.finder.size() == min(path_size, ceiling)
+}
+
+test "a full packet that arrives unblocks the path at once, and a smaller one doesn't" {
+  var rig = blocked()
+  rig.finder.data_arrived(1199)
+  expect rig.finder.status() == :blocked
+  rig.finder.data_arrived(1200)
+  expect rig.finder.status() == :searching and rig.run(1m, 1472) == [1472]
+}
+
 test "a complaint about the awaited probe saves the search" {
   var rig = Rig {}
   probe = try rig.finder.poll(rig.now)

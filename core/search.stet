@@ -39,6 +39,7 @@ pub type Search {
   }
   claim @misses < max_misses
   claim @floor is :carried or @size == @range.floor
+  claim if @floor is :blocked { @limit == @range.floor }
 
 pub fn Search.new(range: SizeRange) -> Search {
   Search { range, size: range.floor, limit: range.ceiling }
@@ -117,11 +118,15 @@ pub fn Search.note_complaint(edit self, packet_size: PacketSize, limit: PacketSi
 }
 
 // Starts looking for a larger size again. It begins just a byte higher, which is the cheapest way
-// to learn that nothing has changed.
+// to learn that nothing has changed. If the path is blocked, it begins at the floor.
 pub fn Search.reopen(edit self) {
-  if @next_size() is not none or @size == @range.ceiling { return }
-  @limit = @range.ceiling
-  @suspect = @size + 1
+  if @next_size() is not none { return }
+  if @floor is :blocked {
+    @doubt()
+  } else if @size < @range.ceiling {
+    @limit = @range.ceiling
+    @suspect = @size + 1
+  }
 }
 
 fn Search.accuse(edit self, size: PacketSize) {
