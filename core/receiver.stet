@@ -25,6 +25,15 @@ pub type Receiver {
   claim @held == @early.unordered().sum(piece => piece.bytes.size + piece_overhead)
   claim @held <= @max_held
   claim every piece in @early.unordered() { piece.offset + piece.bytes.size <= max_offset }
+  // A piece is held only while there's a gap before it.
+  claim every piece in @early.unordered() { piece.offset > @received }
+  claim is_heap(@early.items(), comes_first)
+  // No byte is dropped once it has been taken in.
+  claim every method {
+    @token == old @token and @received >= old @received and every at: Int {
+      if (old self).has(at) { @has(at) }
+    }
+  }
 
 // `max_held` is the most memory to spend on pieces that come early. Any more are treated as lost.
 pub fn Receiver.new(token: u64, max_held: Size = 1 << 20) -> Receiver {
@@ -49,6 +58,31 @@ pub fn Receiver.receive(edit self, packet: [u8], edit output: List<u8>) -> [u8; 
     ack.size == packet.size and wire.decode(packet) == Header { ..ack, kind: :probe }
   }
 
+  // Data is acknowledged only once all of it has been taken in, and with just what's been passed
+  // on.
+  claim if result is some(reply) and wire.decode(reply) is some(ack) and ack.kind is :payload_ack {
+    wire.decode(packet) is some(header)
+      and ack == Header { ..header, kind: :payload_ack, offset: @received }
+      and header.kind is :payload
+      and header.token == @token
+      and header.size == packet.size
+      and @has_all(header.offset, packet.size - header_size)
+  }
+
+  // A whole probe is always answered, and so is data that has no gap before it.
+  claim if wire.decode(packet) is some(header)
+      and header.token == @token
+      and header.size == packet.size {
+    if header.kind is :probe {
+      result is some(reply) and wire.decode(reply)?.kind == :probe_ack
+    }
+      and if header.kind is :payload
+          and header.offset <= old @received
+          and header.offset + packet.size - header_size <= max_offset {
+            result is some(reply) and wire.decode(reply)?.kind == :payload_ack
+          }
+  }
+
   header = try wire.decode(packet)
 
   // A probe that was cut short on its way mustn't vouch for its size.
@@ -66,7 +100,8 @@ pub fn Receiver.receive(edit self, packet: [u8], edit output: List<u8>) -> [u8; 
 
 // Returns false if there's no room for the piece.
 fn Receiver.accept(edit self, offset: Size, bytes: [u8], edit output: List<u8>) -> Bool {
-  claim @received >= old @received and @token == old @token
+  claim if result { @has_all(offset, bytes.size) }
+  claim if offset <= old @received and offset + bytes.size <= max_offset { result }
   claim every stream: [u8] {
     if (old self).agrees_with(stream) and is_part_of(stream, offset, bytes) {
       @agrees_with(stream) and output == old output + stream[old @received..@received]
@@ -81,26 +116,36 @@ fn Receiver.accept(edit self, offset: Size, bytes: [u8], edit output: List<u8>) 
     return true
   }
 
-  @pass_on(offset, bytes, edit output)
+  pass_on(edit @received, offset, bytes, edit output)
   while @early.peek() is some(next) and next.offset <= @received {
     piece = @early.pop(comes_first) else panic("the heap has a first piece")
     @held -= piece.bytes.size + piece_overhead
-    @pass_on(piece.offset, piece.bytes, edit output)
+    pass_on(edit @received, piece.offset, piece.bytes, edit output)
   }
 
   true
 }
 
 // Appends the part of a piece that hasn't been passed on already.
-fn Receiver.pass_on(edit self, offset: Size, bytes: [u8], edit output: List<u8>) {
-  proved require offset <= @received and offset + bytes.size <= max_offset
+fn pass_on(edit received: Size, offset: Size, bytes: [u8], edit output: List<u8>) {
+  proved require offset <= received and offset + bytes.size <= max_offset
 
-  if offset + bytes.size <= @received { return }
-  output.extend(bytes[@received - offset..])
-  @received = offset + bytes.size
+  if offset + bytes.size <= received { return }
+  output.extend(bytes[received - offset..])
+  received = offset + bytes.size
 }
 
 fn comes_first(a: Early, b: Early) -> Bool { a.offset < b.offset }
+
+// Whether the byte at this offset has been passed on, or is being held until its turn.
+pub spec fn Receiver.has(self, at: Int) -> Bool {
+  at < @received
+    or any piece in @early.unordered() { piece.offset <= at < piece.offset + piece.bytes.size }
+}
+
+pub spec fn Receiver.has_all(self, offset: Int, size: Int) -> Bool {
+  every at in offset..offset + size { @has(at) }
+}
 
 // Whether all that the receiver has passed on or holds could have come from this stream.
 spec fn Receiver.agrees_with(self, stream: [u8]) -> Bool {
