@@ -23,7 +23,7 @@ pub type Outbox {
   resend: Deque<Span> = Deque(),
   // These are in the order they were sent, and their numbers run up to `next_number`.
   flights: Deque<Flight> = Deque(),
-  next_number: u32 = 0,
+  pub readonly next_number: u32 = 0,
   // Every piece that has been acknowledged.
   pub readonly acknowledged: ProofOnly<List<Piece>> = proof_only([]),
 }
@@ -48,6 +48,12 @@ pub type Outbox {
       if @remembers(piece) { (old self).remembers(piece) }
     }
   }
+  // A number names the same piece for as long as that's in flight.
+  claim every method except [cut] {
+    @next_number == old @next_number and @sent_to == old @sent_to and every number: u32 {
+      @flying(number) is none or @flying(number) == (old self).flying(number)
+    }
+  }
 
 pub fn Outbox.new() -> Outbox { Outbox {} }
 
@@ -64,6 +70,17 @@ pub fn Outbox.cut(edit self, room: PayloadSize, window: Size, due: MonotonicTime
 
   claim every piece: Piece {
     if @remembers(piece) { (old self).remembers(piece) or result == piece }
+  }
+
+  claim @next_number == old @next_number +% u32(Int(result is not none))
+  claim if result is some(piece) {
+    piece.number == old @next_number and @flying(piece.number) == piece
+  }
+
+  claim every number: u32 {
+    result?.number == number
+      or @flying(number) is none
+      or @flying(number) == (old self).flying(number)
   }
 
   var span = Span { start: @sent_to, end: min(@sent_to + room, @buffer.end) }
@@ -101,6 +118,8 @@ pub fn Outbox.acknowledge(edit self, number: u32) {
 // Records that the far end has every byte before `offset`.
 pub fn Outbox.confirm(edit self, offset: Size) {
   require offset <= @sent_to
+
+  claim @buffer.start == max(old @buffer.start, offset)
 
   @buffer.release(offset)
 }
@@ -183,4 +202,25 @@ pub spec fn Outbox.remembers(self, piece: Piece) -> Bool {
   any flight in @flights.items() { flight.piece == piece }
 }
 
-spec fn Piece.covers(self, at: Int) -> Bool { @offset <= at < @offset + @size }
+// Whether the byte at this offset is yet to be sent, is waiting to be resent, or is in flight.
+pub spec fn Outbox.owes(self, at: Int) -> Bool {
+  @sent_to <= at < @buffer.end
+    or @resend.items().any(span => span.start <= at < span.end)
+    or @flights.items().any(flight => flight.fate is :flying and flight.piece.covers(at))
+}
+
+// Whether the byte at this offset has been confirmed or acknowledged, and so won't be sent again.
+pub spec fn Outbox.has_let_go(self, at: Int) -> Bool {
+  claim if 0 <= at < @buffer.end { result or @owes(at) }
+
+  prove if @buffer.start <= at < @sent_to {
+    @resend.items().count(span => span.start <= at < span.end)
+        + @flights.items().count(flight => flight.fate is :flying and flight.piece.covers(at))
+        + @acknowledged.count(piece => piece.covers(at))
+      == 1
+  }
+
+  at < @buffer.start or @acknowledged.any(piece => piece.covers(at))
+}
+
+pub spec fn Piece.covers(self, at: Int) -> Bool { @offset <= at < @offset + @size }

@@ -19,7 +19,7 @@ pub type Sender {
   timing: Timing,
   window: Size,
   finder: Finder,
-  outbox: Outbox = Outbox.new(),
+  internal readonly outbox: Outbox = Outbox.new(),
   // The header of every packet that `poll` has returned.
   sent: ProofOnly<List<Header>> = proof_only([]),
 }
@@ -32,6 +32,11 @@ pub type Sender {
   claim every pub method except [receive] { @size() <= (old self).size() }
   claim every pub method except [poll, receive_complaint] { @size() >= (old self).size() }
   claim every pub method except [poll] { @finder.strikes() <= (old @finder).strikes() }
+  // Only an acknowledgment makes the sender let go of a byte.
+  claim every pub method except [receive] {
+    @outbox.buffer.start == old @outbox.buffer.start
+      and every at: Int { @outbox.has_let_go(at) == (old @outbox).has_let_go(at) }
+  }
 
 // The token goes in every packet, and is what keeps strangers from forging replies and complaints.
 // Choose a random one for each stream, and give the same one to the Receiver.
@@ -122,6 +127,18 @@ pub fn Sender.receive(edit self, packet: [u8]) {
       and @sent.has(Header { ..ack, kind: :probe, offset: 0 })
   }
 
+  // It lets go of the bytes that are confirmed, and of the piece that's named, and of no others.
+  claim if wire.decode(packet) is some(ack) and @is_data_ack(ack) {
+    @outbox.buffer.start == max(old @outbox.buffer.start, ack.offset) and every at: Int {
+      @outbox.has_let_go(at)
+        == ((old @outbox).has_let_go(at)
+          or at < ack.offset
+          or ((old @outbox).flying(ack.number) is some(piece) and piece.covers(at)))
+    }
+  } else {
+    identical(@outbox, old @outbox)
+  }
+
   header = wire.decode(packet) else return
   if header.token != @token { return }
 
@@ -179,4 +196,9 @@ fn piece_header(token: u64, piece: Piece) -> Header {
 }
 
 // Every byte that has been written.
-spec fn Sender.written(self) -> [u8] { @outbox.buffer.written }
+internal spec fn Sender.written(self) -> [u8] { @outbox.buffer.written }
+
+// Whether a header acknowledges data under this sender's token, and confirms only what was sent.
+spec fn Sender.is_data_ack(self, header: Header) -> Bool {
+  header.kind is :payload_ack and header.token == @token and header.offset <= @outbox.sent_to
+}
