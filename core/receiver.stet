@@ -15,7 +15,7 @@ const max_offset = 1 << 56
 type Early { offset: Size, bytes: List<u8> }
 
 pub type Receiver {
-  token: u64,
+  internal readonly token: u64,
   // How many bytes of the stream have been passed on.
   pub readonly received: Size = 0,
   early: Heap<Early> = Heap(),
@@ -138,25 +138,26 @@ fn pass_on(edit received: Size, offset: Size, bytes: [u8], edit output: List<u8>
 fn comes_first(a: Early, b: Early) -> Bool { a.offset < b.offset }
 
 // Whether the byte at this offset has been passed on, or is being held until its turn.
-pub spec fn Receiver.has(self, at: Int) -> Bool {
+internal spec fn Receiver.has(self, at: Int) -> Bool {
   at < @received
     or any piece in @early.unordered() { piece.offset <= at < piece.offset + piece.bytes.size }
 }
 
-pub spec fn Receiver.has_all(self, offset: Int, size: Int) -> Bool {
+internal spec fn Receiver.has_all(self, offset: Int, size: Int) -> Bool {
   every at in offset..offset + size { @has(at) }
 }
 
 // Whether all that the receiver has passed on or holds could have come from this stream.
-spec fn Receiver.agrees_with(self, stream: [u8]) -> Bool {
+internal spec fn Receiver.agrees_with(self, stream: [u8]) -> Bool {
   @received <= stream.size
     and every piece in @early.unordered() { is_part_of(stream, piece.offset, piece.bytes) }
 }
 
-// Whether any data that the packet has under this receiver's token is from the stream.
-spec fn Receiver.is_genuine(self, packet: [u8], stream: [u8]) -> Bool {
+// Whether any data that a whole packet has under this receiver's token is from the stream.
+internal spec fn Receiver.is_genuine(self, packet: [u8], stream: [u8]) -> Bool {
   header = wire.decode(packet) else return true
   header.token != @token
+    or header.size != packet.size
     or header.kind is not :payload
     or is_part_of(stream, header.offset, packet[header_size..])
 }

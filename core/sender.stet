@@ -15,7 +15,7 @@ pub data Options {
 } where window > 0
 
 pub type Sender {
-  token: u64,
+  internal readonly token: u64,
   timing: Timing,
   window: Size,
   finder: Finder,
