@@ -4,6 +4,8 @@
 // The network keeps every data packet and every acknowledgment of one. Any of them may be delivered
 // at any time, many times or never, so the claims cover loss, delay, reordering and duplication.
 
+must only panic explicitly
+
 import ./receiver { Receiver }
 import ./sender { Options, Sender }
 import ./wire { header_size }
@@ -11,8 +13,15 @@ import ./wire { header_size }
 // How many data packets are sent before their numbers come round again.
 const number_count = 1 << 32
 
-// What the receiver answered to the data packet at this position in `packets`.
-type Ack { bytes: [u8; header_size], packet: Size }
+type Ack {
+  bytes: [u8; header_size],
+  // Which of `packets` it answers, and the part of the stream that was in it.
+  packet: Size,
+  start: Size,
+  size: Int,
+  // The first byte that the receiver lacked when it answered.
+  gap: Size,
+}
 
 pub type Connection {
   token: u64,
@@ -22,6 +31,8 @@ pub type Connection {
   output: List<u8> = [],
   packets: List<List<u8>> = [],
   acks: List<Ack> = [],
+  // Each offset at which the receiver has been left waiting for the next byte.
+  gaps: List<Size> = [0],
 }
   // The output is the start of what was written, so no byte is skipped, changed or repeated.
   claim @output.size <= @written.size and @output == @written[..@output.size]
@@ -29,6 +40,8 @@ pub type Connection {
   claim @written.size - @sender.queued() <= @output.size
   // No byte is lost: the receiver has it, or the sender has still to get it there.
   claim every at in 0..@written.size { @receiver.has(at) or @sender.outbox.owes(at) }
+  // The sender is never left with a full window and nothing to send again.
+  claim if @sender.queued() > 0 { @sender.outbox.owes(@sender.outbox.buffer.start) }
 
   // The rest say why those go on holding.
   claim @sender.token == @token and @receiver.token == @token
@@ -36,6 +49,11 @@ pub type Connection {
   claim @receiver.agrees_with(@written)
   claim every at: Int {
     if @sender.outbox.has_let_go(at) { @receiver.has(at) }
+  }
+  claim @gaps.has(@sender.outbox.buffer.start) and @gaps.has(@receiver.received)
+  claim every gap in @gaps {
+    gap <= @receiver.received
+      and if gap >= @sender.outbox.buffer.start { not @sender.outbox.has_let_go(gap) }
   }
   claim @sender.outbox.next_number == @packets.size % number_count
   claim every at, packet in @packets {
@@ -49,11 +67,20 @@ pub type Connection {
   }
   claim every ack in @acks {
     ack.packet < @packets.size
-      and wire.decode(ack.bytes) is some(header)
       and wire.decode(@packets[ack.packet]) is some(sent)
+      and ack.start == sent.offset
+      and ack.size == @packets[ack.packet].size - header_size
+      and wire.decode(ack.bytes) is some(header)
       and header.number == sent.number
-      and header.offset <= @receiver.received
-      and @receiver.has_all(sent.offset, @packets[ack.packet].size - header_size)
+      and header.offset == ack.gap
+  }
+  claim every ack in @acks {
+    @gaps.has(ack.gap) and @receiver.has_all(ack.start, ack.size)
+  }
+  claim every ack in @acks {
+    every gap in @gaps {
+      gap < ack.gap or gap < ack.start or gap >= ack.start + ack.size
+    }
   }
 
 pub fn Connection.new(token: u64, options: Options, max_held: Size) -> Connection {
@@ -76,9 +103,13 @@ pub fn Connection.poll(edit self, now: MonotonicTime) {
 pub fn Connection.deliver_packet(edit self, at: Size) {
   require at < @packets.size
 
-  if @receiver.receive(@packets[at], edit @output) is some(bytes) {
-    @acks.push(Ack { bytes, packet: at })
-  }
+  packet = @packets[at]
+  start = wire.decode(packet)?.offset else panic("the packet has a header")
+  bytes = @receiver.receive(packet, edit @output) else return
+  gap = @receiver.received
+  prove not @receiver.has(gap)
+  @acks.push(Ack { bytes, packet: at, start, size: packet.size - header_size, gap })
+  @gaps.push(gap)
 }
 
 // This is the one limit on delay. An acknowledgment has to arrive before its number is used again.

@@ -69,6 +69,10 @@ pub fn Receiver.receive(edit self, packet: [u8], edit output: List<u8>) -> [u8; 
       and @has_all(header.offset, packet.size - header_size)
   }
 
+  // A packet whose data isn't acknowledged leaves no trace.
+  claim (result is some(reply) and wire.decode(reply)?.kind == :payload_ack)
+    or (identical(self, old self) and output == old output)
+
   // A whole probe is always answered, and so is data that has no gap before it.
   claim if wire.decode(packet) is some(header)
       and header.token == @token
