@@ -1,6 +1,9 @@
 // Laws about several calls. This file is only here for its proofs, and can't be imported by users.
 
 import ./core/finder { Finder, Probe, Timing }
+import ./core/loss { max_misses, min_misses }
+import ./core/search { Search }
+import ./core/sizes { SizeRange }
 
 // Everything that can happen to a finder, apart from a complaint.
 pub type Event =
@@ -32,4 +35,62 @@ pub fn count_lost_probes(edit finder: Finder, events: [Event]) -> Int {
   }
 
   lost
+}
+
+// A new search of a path that loses only what's too large ends on the right answer.
+pub fn search_new_path(range: SizeRange, capacity: Int, misses_needed: u8) -> Search {
+  require min_misses <= misses_needed <= max_misses
+
+  claim terminates
+  claim result.size == capacity.clamp(range.floor, range.ceiling)
+  claim result.floor == if capacity < range.floor { :blocked } else { :carried }
+
+  var search = Search.new(range)
+  finish(edit search, capacity, misses_needed)
+  search
+}
+
+// Whatever a search believed before such a path shrank, doubting the working size puts it right.
+pub fn search_shrunken_path(edit search: Search, capacity: Int, misses_needed: u8) {
+  require min_misses <= misses_needed <= max_misses and capacity < search.size
+
+  claim terminates
+  claim search.size == max(capacity, old search.range.floor)
+  claim search.floor == if capacity < old search.range.floor { :blocked } else { :carried }
+
+  search.doubt()
+  finish(edit search, capacity, misses_needed)
+}
+
+fn finish(edit search: Search, capacity: Int, misses_needed: u8) {
+  proved require min_misses <= misses_needed <= max_misses
+  proved require is_on_course(search, capacity)
+
+  claim terminates
+  claim search.next_size() is none and search.range == old search.range
+  claim is_on_course(search, capacity)
+
+  while search.next_size() is some(size) {
+    invariant is_on_course(search, capacity) and search.range == old search.range
+    decreases (
+      Int(search.next_size() is not none),
+      Int(search.size > max(capacity, search.range.floor)),
+      search.limit - search.size,
+      Int(search.floor is :untried),
+      Int(search.is_checking() and search.size <= capacity),
+      Int(search.suspect else 65_536) - search.size,
+      max_misses - search.misses,
+    )
+
+    if size <= capacity { _ = search.note_arrival() } else { search.note_miss(misses_needed) }
+  }
+}
+
+// Whether nothing that fits has been ruled out, and a working size that doesn't fit is due a probe.
+spec fn is_on_course(search: Search, capacity: Int) -> Bool {
+  search.limit >= min(capacity, search.range.ceiling) and match search.floor {
+    :untried => true
+    :carried => search.size <= capacity or search.is_checking()
+    :blocked => capacity < search.range.floor
+  }
 }

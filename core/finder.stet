@@ -56,6 +56,10 @@ pub type Finder {
   claim every pub method except [poll, probe_refused, data_refused] { @size() >= (old self).size() }
   // Losses of one size are never held against another.
   claim every pub method { @size() == (old self).size() or @strikes() == 0 }
+  // It takes an arrival to show that the floor gets through.
+  claim every pub method except [probe_arrived, data_arrived] {
+    if @search.floor is :carried { old @search.floor is :carried }
+  }
   // Only `poll` sends a probe, or counts one as lost.
   claim every pub method except [poll] {
     (@awaited() is none or @awaited() == (old self).awaited())
@@ -64,6 +68,7 @@ pub type Finder {
 
 pub fn Finder.new(range: SizeRange = SizeRange {}) -> Finder {
   claim result.size() == range.floor and result.awaited() is none and result.strikes() == 0
+  claim result.search.floor is :untried
 
   Finder { search: Search.new(range) }
 }
@@ -72,7 +77,8 @@ pub fn Finder.new(range: SizeRange = SizeRange {}) -> Finder {
 pub fn Finder.size(self) -> PacketSize { @search.size }
 
 pub fn Finder.status(self) -> Status {
-  claim if result is :settled { @strikes() == 0 }
+  claim if result is :settled { @strikes() == 0 and @search.floor is :carried }
+  claim (result is :blocked) == (@search.floor is :blocked)
 
   if @search.floor is :blocked { return :blocked }
   if @search.next_size() is none { :settled } else { :searching }
@@ -163,6 +169,11 @@ pub fn Finder.data_arrived(edit self, size: u16) {
 pub fn Finder.data_lost(edit self, size: u16) {
   // A packet that was cut before a fallback says nothing about the size that replaced it.
   claim if size > (old self).size() { identical(self, old self) }
+
+  // Any other loss counts, and the count can't reach `max_misses`, so a run always brings a check.
+  claim if size <= (old self).size() {
+    @search.is_checking() or @unexplained_losses == old @unexplained_losses + 1
+  }
 
   if size > @size() or @search.is_checking() { return }
   if @unexplained_losses + 1 < @loss.misses_needed() {

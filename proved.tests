@@ -1,0 +1,20 @@
+// The laws are about calls that return, so these show that there are some.
+
+test "a search follows a path down to below the floor" {
+  var search = search_new_path(SizeRange {}, 1400, each(min_misses, max_misses))
+  expect search.size == 1400
+  search_shrunken_path(edit search, 1300, min_misses)
+  expect search.size == 1300
+  search_shrunken_path(edit search, 1170, min_misses)
+  expect search.size == 1200 and search.floor == :blocked
+}
+
+test "a probe counts as lost only once it's overdue" {
+  var finder = Finder.new()
+  start = Clock.monotonic()
+  expect finder.probe_arrived(try finder.poll(start))
+
+  polls = [0ms, 999ms, 1s].map(elapsed => Event.poll(start + elapsed, Timing {}))
+  expect count_lost_probes(edit finder, List.filled(max_misses, Event.data_lost(1472)) + polls) == 1
+  expect finder.size() == 1472
+}
