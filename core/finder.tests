@@ -89,6 +89,32 @@ test "a dead path is probed about once a minute, and searched when it comes back
   expect rig.finder.size() == 1400
 }
 
+// Loses every probe until `count` witnesses have been sent, and returns the seconds between them.
+fn Rig.witness_pauses(edit self, count: Int) -> List<Int> {
+  var times = List<MonotonicTime>()
+  while times.size < count {
+    @now = max(@now, @finder.deadline())
+    if @finder.poll(@now)?.size == min_size { times.push(@now) }
+  }
+
+  List.filled_by(count - 1, i => (times[i + 1] - times[i]).seconds())
+}
+
+test "witnesses slow down after the fourth is lost, and start afresh in the next outage" {
+  var rig = Rig {}
+  for _ in 0..2 {
+    expect rig.witness_pauses(12) == [1, 1, 1, 1, 3, 5, 9, 17, 33, 65, 65]
+    _ = rig.run(3m, 1400)
+    expect rig.finder.status() == :settled
+  }
+}
+
+test "a finder at the ceiling wakes only once in each search interval" {
+  var rig = settled_at(1472)
+  now = rig.finder.deadline()
+  expect rig.finder.poll(now) is none and rig.finder.deadline() == now + 10m
+}
+
 test "probe numbers wrap around" {
   var rig = Rig { finder: Finder { ..Finder.new(), last_number: u32.max_value() - 3 } }
   _ = rig.run(1m, 1400)
@@ -132,6 +158,27 @@ test "small packets that arrive don't excuse large ones that are lost" {
   }
 
   expect rig.run(1m, 1472) == [1472]
+}
+
+test "scattered losses never add up to a check" {
+  var rig = settled_at(1472)
+  for _ in 0..100 {
+    rig.lose_data(1, 1472)
+    for _ in 0..100 { rig.finder.data_arrived(1472) }
+    expect rig.finder.status() == :settled
+  }
+}
+
+test "a check that passes leaves no losses to be held against later packets" {
+  var rig = settled_at(1472)
+  rig.lose_data(3, 1472)
+  expect rig.run(1m, 1472) == [1472]
+  for _ in 0..2 {
+    rig.lose_data(2, 100)
+    rig.finder.data_arrived(100)
+  }
+
+  expect rig.finder.status() == :settled
 }
 
 test "a run of losses that's alarming on a clean path is ordinary on a lossy one" {
@@ -236,4 +283,8 @@ test "an answer from before a fallback doesn't raise the size again" {
   probe = try rig.finder.poll(rig.now + 1h)
   expect rig.finder.data_refused(1400, 1300)
   expect not rig.finder.probe_arrived(probe) and rig.finder.size() == 1200
+}
+
+test "a timeout or a search interval of zero is refused" (timing: Timing) {
+  expect timing.timeout > 0s and timing.search_interval > 0s
 }

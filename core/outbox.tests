@@ -56,6 +56,19 @@ test "new bytes wait for the window, and lost ones don't" {
   expect outbox.cut_all(10, 15) == [(20, 10)]
 }
 
+test "a window that's exactly full holds new bytes back" {
+  var outbox = holding(40)
+  expect outbox.cut_all(10, 20) == [(0, 10), (10, 10)]
+}
+
+test "every piece has an outcome, even once the whole stream is confirmed" {
+  var outbox = holding(20)
+  _ = outbox.cut_all(10)
+  outbox.acknowledge(1)
+  outbox.confirm(20)
+  expect outbox.outcomes(0s) == [] and outbox.outcomes(1s) == [:lost(10), :arrived(10)]
+}
+
 test "pieces are found by their numbers, which wrap around" {
   var outbox = Outbox { ..holding(30), next_number: u32.max_value() }
   _ = outbox.cut_all(10)

@@ -104,6 +104,12 @@ test "a size that was given up through bad luck is won back" {
   expect search.size == 1400
 }
 
+test "after a fallback, the old size has its full number of tries again" {
+  var search = settled_at(1201)
+  search.doubt()
+  expect search.run(1200) == [1201, 1201, 1201, 1201, 1201, 1201, 1200]
+}
+
 test "a doubt in the middle of a search only interrupts it" {
   var search = Search.new(SizeRange {})
   search.note_miss(min_misses)
@@ -145,4 +151,21 @@ test "a complaint about a larger packet only casts doubt on the working size" {
   search.note_complaint(1401, 1250)
   expect search.size == 1400
   expect search.run(1400) == [1400] and search.size == 1400
+}
+
+test "a complaint that names the working size ends the search" {
+  var search = settled_at(1400)
+  search.reopen()
+  search.note_complaint(1401, 1400)
+  expect search.run(1400) == [] and search.size == 1400
+}
+
+test "a complaint doesn't clear the suspects that are within its limit" {
+  var search = Search.new(SizeRange {})
+  for _ in 0..3 { search.note_miss(min_misses) }
+  expect search.suspect == 1268 and search.earlier_suspect == 1336
+  search.note_complaint(1472, 1336)
+  expect search.suspect == 1268 and search.earlier_suspect == 1336
+  search.note_complaint(1336, 1268)
+  expect search.suspect == 1268 and search.earlier_suspect is none
 }

@@ -153,3 +153,9 @@ test "the deadline has passed whenever there's something to send or to note" {
   expect wire.decode(probe)?.kind == :probe and sender.finder.deadline() == start + 6s
   expect sender.deadline() <= start
 }
+
+test "whatever the options, a new sender sends data at once" (options: Options) {
+  var sender = Sender.new(token, options)
+  sender.write(stream(1))
+  expect sender.deliver(sender.flush()) == stream(1)
+}
