@@ -12,7 +12,8 @@
 1. The working size rises only after a probe of that size is acknowledged.
 2. One lost probe never lowers the working size.
 3. A complaint about a packet that wasn't sent changes nothing.
-4. Recutting queued data never loses or repeats a byte.
+4. Recutting queued data never loses or repeats a byte. The sender lets go of a byte only if the
+   receiver has it.
 5. No data packet is larger than the working size.
 6. When the path's limit shrinks, even silently, my data gets moving again.
 7. Finding the size takes few probes, and a small record for each destination.
@@ -33,6 +34,8 @@
 - A search that finds nothing above the floor probes the floor too, before it settles there.
 - An idle sender doesn't notice that its path has shrunk. It finds out when it next loses data.
 - On a dead path, probing slows to one tiny probe every 65 timeouts. Data is resent at every timeout.
+- An acknowledgment names its packet by a 32-bit number. One that's delayed while 2^32 more data packets
+  are sent may be taken for a later packet's, which can stall the stream.
 - Bytes whose acknowledgment was lost may cross the wire twice. The receiver passes them on once.
 - A receiver spends at most 1 MiB, by default, on pieces that come early, and doesn't acknowledge any
   that it has no room for.
