@@ -74,17 +74,16 @@ pub fn Receiver.receive(edit self, packet: [u8], edit output: List<u8>) -> [u8; 
     or (identical(self, old self) and output == old output)
 
   // A whole probe is always answered, and so is data that has no gap before it.
-  claim if wire.decode(packet) is some(header)
-      and header.token == @token
-      and header.size == packet.size {
-    if header.kind is :probe {
-      result is some(reply) and wire.decode(reply)?.kind == :probe_ack
+  spec answer = if result is some(reply) { wire.decode(reply)?.kind } else { none }
+  claim if wire.decode(packet) is some(header) and @is_whole(header, packet) {
+    if header.kind is :probe { answer == :probe_ack }
+  }
+
+  claim if wire.decode(packet) is some(header) and @is_whole(header, packet) {
+    end = header.offset + packet.size - header_size
+    if header.kind is :payload and header.offset <= old @received and end <= max_offset {
+      answer == :payload_ack
     }
-      and if header.kind is :payload
-          and header.offset <= old @received
-          and header.offset + packet.size - header_size <= max_offset {
-            result is some(reply) and wire.decode(reply)?.kind == :payload_ack
-          }
   }
 
   header = try wire.decode(packet)
@@ -164,6 +163,11 @@ internal spec fn Receiver.is_genuine(self, packet: [u8], stream: [u8]) -> Bool {
     or header.size != packet.size
     or header.kind is not :payload
     or is_part_of(stream, header.offset, packet[header_size..])
+}
+
+// Whether a packet is under this receiver's token, and as long as its header says.
+spec fn Receiver.is_whole(self, header: Header, packet: [u8]) -> Bool {
+  header.token == @token and header.size == packet.size
 }
 
 spec fn is_part_of(stream: [u8], offset: Size, bytes: [u8]) -> Bool {
