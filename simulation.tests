@@ -100,6 +100,23 @@ test "heavy loss on a busy path isn't mistaken for a smaller limit" {
   expect simulation.sizes().is_sorted() and simulation.sender.size() == 1400
 }
 
+test "bursts of lost data don't hold up the search" {
+  var simulation = Simulation.new(tunneled(1400), 1)
+  pause = each(500ms, 1500ms, 2500ms)
+  while simulation.elapsed < 2m {
+    simulation.route.loss = 1.0
+    simulation.sender.write(stream(20_000))
+    simulation.run(1ms)
+    simulation.route.loss = 0.0
+    simulation.run(pause)
+  }
+
+  simulation.log.clear()
+  expect simulation.sender.size() == 1400
+  simulation.run(1m)
+  expect not simulation.log.any(entry => entry.event is :probe_sent(_, :vanishes))
+}
+
 test "an outage in the middle of a transfer doesn't lower the size" {
   var simulation = Simulation.new(tunneled(1472), 1)
   simulation.sender.write(stream(500_000))
