@@ -37,8 +37,17 @@ pub fn count_lost_probes(edit finder: Finder, events: [Event]) -> Int {
   lost
 }
 
-// A new search of a path that loses only what's too large ends on the right answer.
-pub fn search_new_path(range: SizeRange, capacity: Int, misses_needed: u8) -> Search {
+// Before which probes lost data casts doubt on the working size. The pattern repeats without end.
+pub type Doubts = List<Bool> where it.size > 0
+
+// A new search of a path that loses only the probes that are too large ends on the right answer,
+// however often it's doubted.
+pub fn search_new_path(
+  range: SizeRange,
+  capacity: Int,
+  misses_needed: u8,
+  doubts: Doubts,
+) -> Search {
   require min_misses <= misses_needed <= max_misses
 
   claim terminates
@@ -46,12 +55,12 @@ pub fn search_new_path(range: SizeRange, capacity: Int, misses_needed: u8) -> Se
   claim result.floor == if capacity < range.floor { :blocked } else { :carried }
 
   var search = Search.new(range)
-  finish(edit search, capacity, misses_needed)
+  finish(edit search, capacity, misses_needed, doubts)
   search
 }
 
 // Whatever a search believed before such a path shrank, doubting the working size puts it right.
-pub fn search_shrunken_path(edit search: Search, capacity: Int, misses_needed: u8) {
+pub fn search_shrunken_path(edit search: Search, capacity: Int, misses_needed: u8, doubts: Doubts) {
   require min_misses <= misses_needed <= max_misses and capacity < search.size
 
   claim terminates
@@ -59,10 +68,10 @@ pub fn search_shrunken_path(edit search: Search, capacity: Int, misses_needed: u
   claim search.floor == if capacity < old search.range.floor { :blocked } else { :carried }
 
   search.doubt()
-  finish(edit search, capacity, misses_needed)
+  finish(edit search, capacity, misses_needed, doubts)
 }
 
-fn finish(edit search: Search, capacity: Int, misses_needed: u8) {
+fn finish(edit search: Search, capacity: Int, misses_needed: u8, doubts: Doubts) {
   proved require min_misses <= misses_needed <= max_misses
   proved require is_on_course(search, capacity)
 
@@ -70,7 +79,9 @@ fn finish(edit search: Search, capacity: Int, misses_needed: u8) {
   claim search.next_size() is none and search.range == old search.range
   claim is_on_course(search, capacity)
 
-  while search.next_size() is some(size) {
+  var turn = 0
+  while search.next_size() is not none {
+    invariant 0 <= turn < doubts.size
     invariant is_on_course(search, capacity) and search.range == old search.range
     decreases (
       Int(search.next_size() is not none),
@@ -82,6 +93,9 @@ fn finish(edit search: Search, capacity: Int, misses_needed: u8) {
       max_misses - search.misses,
     )
 
+    if doubts[turn] { search.doubt() }
+    turn = (turn + 1) % doubts.size
+    size = search.next_size() else panic("a doubt doesn't end a search")
     if size <= capacity { _ = search.note_arrival() } else { search.note_miss(misses_needed) }
   }
 }

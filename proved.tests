@@ -1,11 +1,11 @@
 // The laws are about calls that return, so these show that there are some.
 
 test "a search follows a path down to below the floor" {
-  var search = search_new_path(SizeRange {}, 1400, each(min_misses, max_misses))
+  var search = search_new_path(SizeRange {}, 1400, each(min_misses, max_misses), [false])
   expect search.size == 1400
-  search_shrunken_path(edit search, 1300, min_misses)
+  search_shrunken_path(edit search, 1300, min_misses, [false])
   expect search.size == 1300
-  search_shrunken_path(edit search, 1170, min_misses)
+  search_shrunken_path(edit search, 1170, min_misses, [false])
   expect search.size == 1200 and search.floor == :blocked
 }
 

@@ -60,6 +60,12 @@ pub type Finder {
   claim every pub method except [probe_arrived, data_arrived] {
     if @search.floor is :carried { old @search.floor is :carried }
   }
+  // Whatever becomes of data, a probe for a larger size is seen through.
+  claim every pub method except [poll, probe_arrived, probe_refused, data_refused] {
+    if (old self).awaited() is some(probe) and probe.size > (old self).size() {
+      @awaited() == probe and @deadline() == (old self).deadline()
+    }
+  }
   // Only `poll` sends a probe, or counts one as lost.
   claim every pub method except [poll] {
     (@awaited() is none or @awaited() == (old self).awaited())

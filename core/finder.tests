@@ -221,6 +221,36 @@ test "frequent checks don't put off the search for a larger size" {
   expect rig.finder.size() == 1472
 }
 
+type PathSize = Int where 1200 <= it <= 1472
+type News = nothing | lost_run | full_packet | small_packet
+type Pattern = List<News> where 1 <= it.size <= 40
+
+// The pattern of news is repeated for as long as the search takes, with one item in each round
+// trip.
+test "whatever becomes of data, the search finds the size and ends" (
+  pattern: Pattern,
+  path_size: PathSize,
+) {
+  var rig = Rig {}, answer: Probe? = none, swallowed = 0
+  for round in 0..1000 {
+    rig.now += 250ms
+    if answer.take() is some(probe) { _ = rig.finder.probe_arrived(probe) }
+    match pattern[round % pattern.size] {
+      :nothing => {}
+      :lost_run => rig.lose_data(max_misses, rig.finder.size())
+      :full_packet => rig.finder.data_arrived(rig.finder.size())
+      :small_packet => rig.finder.data_arrived(100)
+    }
+
+    probe = rig.finder.poll(rig.now) else continue
+    if probe.size <= path_size { answer = probe } else { swallowed += 1 }
+  }
+
+  // Bisecting this range takes at most 9 probes, and then one size is ruled out.
+  expect rig.finder.size() == path_size and rig.finder.search.limit == path_size
+  expect swallowed <= 9 + max_misses
+}
+
 test "a path that's below the floor is blocked" {
   var rig = settled_at(1200)
   rig.lose_data(3, 1200)
