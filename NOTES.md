@@ -26,6 +26,8 @@
 - A complaint's limit is never used for data until a probe of that size is acknowledged. Until then a
   sender that has fallen back uses the floor.
 - A probe's acknowledgment that comes after its timeout is ignored.
+- Lost data doesn't interrupt a search. The working size is checked after the next probe for a larger
+  size, and only if that's lost.
 - However bad the loss, 32 misses rule a size out.
 - The working size never goes below the floor. If the floor doesn't get through and tiny probes do, the
   status is `blocked`, and data is kept and resent until the path recovers.

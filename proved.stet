@@ -80,7 +80,7 @@ fn finish(edit search: Search, capacity: Int, misses_needed: u8, doubts: Doubts)
   claim is_on_course(search, capacity)
 
   var turn = 0
-  while search.next_size() is not none {
+  while search.next_size() is some(size) {
     invariant 0 <= turn < doubts.size
     invariant is_on_course(search, capacity) and search.range == old search.range
     decreases (
@@ -88,14 +88,15 @@ fn finish(edit search: Search, capacity: Int, misses_needed: u8, doubts: Doubts)
       Int(search.size > max(capacity, search.range.floor)),
       search.limit - search.size,
       Int(search.floor is :untried),
-      Int(search.is_checking() and search.size <= capacity),
       Int(search.suspect else 65_536) - search.size,
       max_misses - search.misses,
+      Int(search.is_checking() and search.size <= capacity),
+      max_misses - search.strikes,
     )
 
     if doubts[turn] { search.doubt() }
+    prove search.next_size() == size  // So the probe that's sent is the one whose fate is noted.
     turn = (turn + 1) % doubts.size
-    size = search.next_size() else panic("a doubt doesn't end a search")
     if size <= capacity { _ = search.note_arrival() } else { search.note_miss(misses_needed) }
   }
 }
@@ -104,7 +105,7 @@ fn finish(edit search: Search, capacity: Int, misses_needed: u8, doubts: Doubts)
 spec fn is_on_course(search: Search, capacity: Int) -> Bool {
   search.limit >= min(capacity, search.range.ceiling) and match search.floor {
     :untried => true
-    :carried => search.size <= capacity or search.is_checking()
+    :carried => search.size <= capacity or search.check is not :unneeded
     :blocked => capacity < search.range.floor
   }
 }

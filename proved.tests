@@ -9,6 +9,10 @@ test "a search follows a path down to below the floor" {
   expect search.size == 1200 and search.floor == :blocked
 }
 
+test "a search that's doubted before every probe still ends" {
+  expect search_new_path(SizeRange {}, 1400, min_misses, [true]).size == 1400
+}
+
 test "a probe counts as lost only once it's overdue" {
   var finder = Finder.new()
   start = Clock.monotonic()

@@ -129,8 +129,7 @@ pub fn Finder.poll(edit self, now: MonotonicTime, timing: Timing = Timing {}) ->
   if not is_check { @next_search = now + timing.search_interval }
   if next is none { return none }
 
-  is_repeat = next == @search.suspect and @search.misses > 0
-  @awaiting = if is_repeat and not @is_witnessed { :witness } else { :trial }
+  @awaiting = if @search.is_repeating() and not @is_witnessed { :witness } else { :trial }
   @last_number = @last_number +% 1
   @due = now + timing.timeout
   @awaited()
@@ -178,7 +177,7 @@ pub fn Finder.data_lost(edit self, size: u16) {
 
   // Any other loss counts, and the count can't reach `max_misses`, so a run always brings a check.
   claim if size <= (old self).size() {
-    @search.is_checking() or @unexplained_losses == old @unexplained_losses + 1
+    @search.check is not :unneeded or @unexplained_losses == old @unexplained_losses + 1
   }
 
   if size > @size() or @search.is_checking() { return }
@@ -189,8 +188,9 @@ pub fn Finder.data_lost(edit self, size: u16) {
   }
 
   @forget_losses()
+  if @search.check is :waiting { return }
+  if @awaited() is none { @stop_waiting() }  // A new doubt cuts short any pause.
   @search.doubt()
-  @stop_waiting()
 }
 
 // Reports a complaint that a probe was too big for a hop that carries `limit`. Returns false, and
@@ -257,9 +257,7 @@ fn Finder.stop_waiting(edit self) {
 }
 
 // How many probes of the working size have been lost in a row.
-pub spec fn Finder.strikes(self) -> Int {
-  if @search.suspect == @search.size { @search.misses } else { 0 }
-}
+pub spec fn Finder.strikes(self) -> Int { @search.strikes }
 
 // Whether a call of `poll` at this time would count a probe as lost.
 pub spec fn Finder.is_overdue(self, now: MonotonicTime) -> Bool {

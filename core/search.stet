@@ -6,9 +6,10 @@
 // again: the one that ends up a byte above the working size. If that gets through after all, the
 // search carries on upward.
 //
-// The working size can become a suspect too. If it's ruled out, the search falls back to the floor
-// and works its way up again. The floor is used on trust meanwhile, and is probed last if nothing
-// larger gets through.
+// When the working size is in doubt, it gets a *check*, which takes turns with the search and
+// leaves its progress alone. If the check fails, the search falls back to the floor and works its
+// way up again. The floor is used on trust meanwhile, and is probed last if nothing larger gets
+// through.
 
 must not panic
 
@@ -19,25 +20,34 @@ import ./sizes { PacketSize, SizeRange }
 // once a probe of any size in the range has arrived.
 pub type Floor = untried | carried | blocked
 
+// A check is `waiting` while a probe of a larger size goes first.
+pub type Check = unneeded | waiting | running
+
 pub type Search {
   pub readonly range: SizeRange,
   // The working size.
   pub readonly size: PacketSize,
   // The largest size that hasn't been ruled out.
   pub readonly limit: PacketSize,
-  // The smallest size that's under suspicion, and how many probes of it have been lost in a row.
+  // The smallest larger size that's under suspicion, and how many probes of it have been lost in a
+  // row.
   pub readonly suspect: PacketSize? = none,
   pub readonly misses: u8 = 0,
   // The suspect before this one, which bounds the search again if this one is cleared.
   earlier_suspect: PacketSize? = none,
+  // The check of the working size, and how many of its probes have been lost in a row.
+  pub readonly check: Check = :unneeded,
+  pub readonly strikes: u8 = 0,
   pub readonly floor: Floor = :untried,
 }
   claim @range.floor <= @size <= @limit <= @range.ceiling
-  claim if @suspect is some(suspect) { @size <= suspect <= @limit } else { @misses == 0 }
+  claim if @suspect is some(suspect) { @size < suspect <= @limit } else { @misses == 0 }
   claim if @earlier_suspect is some(earlier) {
     @suspect is some(suspect) and suspect < earlier <= @limit
   }
-  claim @misses < max_misses
+  claim @misses < max_misses and @strikes < max_misses
+  claim @check is :running or @strikes == 0
+  claim if @check is :waiting { @size < @limit }
   claim @floor is :carried or @size == @range.floor
   claim if @floor is :blocked { @limit == @range.floor }
 
@@ -49,12 +59,18 @@ pub fn Search.new(range: SizeRange) -> Search {
 pub fn Search.next_size(self) -> PacketSize? {
   claim if result is some(next) { @size <= next <= @limit }
 
+  if @is_checking() { return @size }
   suspect = @suspect else return if @limit > @size or @floor is :untried { @limit } else { none }
-  if suspect - @size <= 1 { suspect } else { @size + (suspect - @size) / 2 }
+  if suspect - @size == 1 { suspect } else { @size + (suspect - @size) / 2 }
 }
 
-// Whether the working size itself is under suspicion.
-pub fn Search.is_checking(self) -> Bool { @suspect == @size }
+// Whether the next probe is a check of the working size.
+pub fn Search.is_checking(self) -> Bool { @check is :running }
+
+// Whether the last probe of the next size was lost.
+pub fn Search.is_repeating(self) -> Bool {
+  if @is_checking() { @strikes > 0 } else { @next_size() == @suspect and @misses > 0 }
+}
 
 // Records that a probe of the next size was acknowledged. Returns how many earlier losses that
 // shows to have been bad luck.
@@ -64,12 +80,10 @@ pub fn Search.note_arrival(edit self) -> u8 {
 
   arrived = @next_size() else return 0
   if replace(edit @floor, :carried) is :blocked { @limit = @range.ceiling }
-  if @suspect != arrived {
-    @size = arrived
-    return 0
-  }
-
   @size = arrived
+  @check = :unneeded
+  if @suspect != arrived { return replace(edit @strikes, 0) }
+
   @suspect = @earlier_suspect.take()
   replace(edit @misses, 0)
 }
@@ -80,25 +94,39 @@ pub fn Search.note_miss(edit self, misses_needed: u8) {
   require min_misses <= misses_needed <= max_misses
 
   missed = @next_size() else return
+  if missed == @size { return @note_strike(misses_needed) }
+
+  if @check is :waiting { @check = :running }
   if @suspect != missed { @accuse(missed) }
-  if @misses + 1 < misses_needed {
-    @misses += 1
-  } else if missed > @size {
-    @rule_out_above(@size)
+  if @misses + 1 < misses_needed { @misses += 1 } else { @rule_out_above(@size) }
+}
+
+fn Search.note_strike(edit self, misses_needed: u8) {
+  proved require min_misses <= misses_needed <= max_misses
+
+  if @strikes + 1 < misses_needed {
+    @check = :running
+    @strikes += 1
   } else if @size > @range.floor {
-    // The old size stays a suspect, so it's soon won back if this was bad luck after all.
-    @size = @range.floor
+    // The old size becomes a suspect, so it's soon won back if this was bad luck after all.
+    old_size = replace(edit @size, @range.floor)
     @floor = :untried
-    @misses = 0
+    @check = :unneeded
+    @strikes = 0
+    @accuse(old_size)
   } else {
     @start_over(@range.floor)
     @floor = :blocked
   }
 }
 
-// Puts the working size under suspicion, so that it's the next to be probed.
+// Has the working size checked. If there's a larger size to probe, that goes first, so that
+// frequent doubts can't stall the search. Should it arrive, there's no need for the check.
 pub fn Search.doubt(edit self) {
-  if not @is_checking() { @accuse(@size) }
+  claim @check is not :unneeded
+  claim @next_size() == ((old self).next_size() else @size)
+
+  @check = if @is_checking() or @limit == @size { :running } else { :waiting }
 }
 
 // Records that a packet of `packet_size` really was refused, by a hop that says it can carry
@@ -130,7 +158,7 @@ pub fn Search.reopen(edit self) {
 }
 
 fn Search.accuse(edit self, size: PacketSize) {
-  proved require @size <= size <= @limit and (@suspect is none or @suspect is some(s) and size < s)
+  proved require @size < size <= @limit and (@suspect is none or @suspect is some(s) and size < s)
 
   @earlier_suspect = @suspect
   @suspect = size
@@ -141,6 +169,7 @@ fn Search.rule_out_above(edit self, limit: PacketSize) {
   proved require limit >= @size
 
   @limit = min(@limit, limit)
+  if @check is :waiting and @limit == @size { @check = :running }
   if @earlier_suspect is some(earlier) and earlier > limit { @earlier_suspect = none }
   if @suspect is some(suspect) and suspect > limit {
     @suspect = none

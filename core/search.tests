@@ -110,11 +110,29 @@ test "after a fallback, the old size has its full number of tries again" {
   expect search.run(1200) == [1201, 1201, 1201, 1201, 1201, 1201, 1200]
 }
 
-test "a doubt in the middle of a search only interrupts it" {
+test "a doubt in the middle of a search is checked after the next probe, if that's lost" {
   var search = Search.new(SizeRange {})
   search.note_miss(min_misses)
   search.doubt()
-  expect search.run(1400)[..3] == [1200, 1336, 1404]
+  var other = copy search
+  expect other.run(1300)[..3] == [1336, 1200, 1268]
+  expect search.run(1400)[..3] == [1336, 1404, 1370]
+}
+
+test "a check doesn't wipe out the misses of a larger size" {
+  var search = settled_at(1400)
+  search.reopen()
+  search.note_miss(min_misses)
+  search.doubt()
+  expect search.run(1400) == [1401, 1400, 1401]
+}
+
+test "a complaint that ends the search doesn't end a doubt" {
+  var search = settled_at(1400)
+  search.reopen()
+  search.doubt()
+  search.note_complaint(1401, 1400)
+  expect search.run(1400) == [1400]
 }
 
 test "a path below the floor is reported, until the floor gets through again" {
