@@ -211,6 +211,19 @@ test "an outage doesn't lower the working size, however long it lasts" {
   expect rig.run(2m, 1400)[..2] == [32, 1400] and rig.finder.size() == 1400
 }
 
+test "an outage that data ended doesn't slow the next fallback" {
+  var rig = settled_at(1472)
+  rig.lose_data(3, 1472)
+  _ = rig.run(5m, 0)
+  rig.finder.data_arrived(1472)
+
+  // The path shrinks, and the first witness is lost by chance.
+  rig.lose_data(max_misses, 1472)
+  _ = rig.run(1500ms, 0)
+  _ = rig.run(30s, 1300)
+  expect rig.finder.size() == 1300
+}
+
 test "frequent checks don't put off the search for a larger size" {
   var rig = settled_at(1300)
   for _ in 0..11 {
