@@ -141,6 +141,7 @@ pub fn Finder.probe_arrived(edit self, probe: Probe) -> Bool {
   claim result == ((old self).awaited() == probe)
   claim result or identical(self, old self)
   claim @size() == if result { max((old self).size(), probe.size) } else { (old self).size() }
+  claim if result { @is_prompt() }
 
   if @awaited() != probe { return false }
   if @awaiting is :trial { @loss.add_losses(@search.note_arrival()) }
@@ -154,6 +155,8 @@ pub fn Finder.probe_arrived(edit self, probe: Probe) -> Bool {
 // Reports that a data packet of this size arrived. Report arrivals and losses in the order that the
 // packets were sent, or scattered losses will look like a run, and cost a probe.
 pub fn Finder.data_arrived(edit self, size: u16) {
+  claim @is_prompt()
+
   @loss.add_arrival()
   if size >= @largest_lost {
     @loss.add_losses(@unexplained_losses)
@@ -262,4 +265,13 @@ pub spec fn Finder.strikes(self) -> Int { @search.strikes }
 // Whether a call of `poll` at this time would count a probe as lost.
 pub spec fn Finder.is_overdue(self, now: MonotonicTime) -> Bool {
   @awaited() is not none and now >= @due
+}
+
+// Whether no outage is slowing the probes: one that's wanted is out or due, and the next outage
+// starts afresh.
+spec fn Finder.is_prompt(self) -> Bool {
+  @lost_witnesses == 0
+    and if @status() is :searching and @awaiting is :nothing {
+      @deadline() == MonotonicTime.distant_past()
+    }
 }
