@@ -35,7 +35,8 @@
   With no data to send, the floor is tried again once in each search interval.
 - A search that finds nothing above the floor probes the floor too, before it settles there.
 - An idle sender doesn't notice that its path has shrunk. It finds out when it next loses data.
-- On a dead path, probing slows to one tiny probe every 65 timeouts. Data is resent at every timeout.
+- On a dead path, probing slows to one tiny probe every 65 timeouts, until a probe or any data arrives.
+  Data is resent at every timeout.
 - An acknowledgment names its packet by a 32-bit number. One that's delayed while 2^32 more data packets
   are sent may be taken for a later packet's, which can stall the stream.
 - Bytes whose acknowledgment was lost may cross the wire twice. The receiver passes them on once.

@@ -157,6 +157,11 @@ pub fn Finder.probe_arrived(edit self, probe: Probe) -> Bool {
 pub fn Finder.data_arrived(edit self, size: u16) {
   claim @is_prompt()
 
+  // Any outage is over. But this isn't a witness, since it may have been sent before the last
+  // probe.
+  @lost_witnesses = 0
+  if @awaiting is :nothing { @stop_waiting() }
+
   @loss.add_arrival()
   if size >= @largest_lost {
     @loss.add_losses(@unexplained_losses)
