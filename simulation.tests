@@ -100,6 +100,18 @@ test "heavy loss on a busy path isn't mistaken for a smaller limit" {
   expect simulation.sizes().is_sorted() and simulation.sender.size() == 1400
 }
 
+test "heavy loss of small messages isn't mistaken for a smaller limit" {
+  var simulation = Simulation.new(tunneled(1472), each(0..3))
+  simulation.run(1s)
+  simulation.route.loss = 0.3
+  while simulation.elapsed < 20m {
+    simulation.sender.write(List.filled(100, u8(7)))
+    simulation.run(10ms)
+  }
+
+  expect simulation.sizes() == [1472]
+}
+
 test "bursts of lost data don't hold up the search" {
   var simulation = Simulation.new(tunneled(1400), 1)
   pause = each(500ms, 1500ms, 2500ms)
