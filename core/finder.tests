@@ -1,3 +1,5 @@
+import random
+
 // A finder and its clock, on a path that answers at once.
 type Rig { finder: Finder = Finder.new(), now: MonotonicTime = MonotonicTime.distant_past() }
 
@@ -190,6 +192,42 @@ test "a run of losses that's alarming on a clean path is ordinary on a lossy one
 
   rig.lose_data(6, 1472)
   expect rig.run(1m, 1472) == []
+}
+
+type LossPercent = Int where 5 <= it <= 40
+type DataSize = u16 where 1 <= it <= 1472
+
+// `told` hears of every packet at once. The finder holds losses back until it's sure that they fit,
+// and has checks to run, but it has to end up as wary.
+test "whatever sizes are sent, the finder's idea of the loss keeps up with the real loss" (
+  percent: LossPercent,
+  sizes: (DataSize, DataSize),
+  seed: Int,
+) {
+  var rig = settled_at(1472), told = BackgroundLoss.new(), rng = random.new(seed)
+  var needed = 0, needed_if_told = 0
+  smallest = Int(min(sizes.0, sizes.1))
+  spread = max(sizes.0, sizes.1) - smallest + 1
+  for _ in 0..20_000 {
+    rig.now += 1ms
+    size = u16(smallest + rng.below(spread))
+    if rng.below(100) < percent {
+      rig.finder.data_lost(size)
+      told.add_losses(1)
+    } else {
+      rig.finder.data_arrived(size)
+      told.add_arrival()
+    }
+
+    if rig.finder.poll(rig.now) is some(probe) and rng.below(100) >= percent {
+      expect rig.finder.probe_arrived(probe)
+    }
+
+    needed += rig.finder.loss.misses_needed()
+    needed_if_told += told.misses_needed()
+  }
+
+  expect needed * 4 >= needed_if_told * 3
 }
 
 test "a full packet that arrives ends the check" {
