@@ -105,7 +105,7 @@ fn finish(edit search: Search, capacity: Int, misses_needed: u8, doubts: Doubts)
 spec fn is_on_course(search: Search, capacity: Int) -> Bool {
   search.limit >= min(capacity, search.range.ceiling) and match search.floor {
     :untried => true
-    :carried => search.size <= capacity or search.check is not :unneeded
+    :carried => search.size <= capacity or search.is_in_doubt()
     :blocked => capacity < search.range.floor
   }
 }

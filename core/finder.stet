@@ -7,7 +7,7 @@
 
 must not panic
 
-import ./loss { BackgroundLoss, max_misses }
+import ./loss { BackgroundLoss, max_misses, min_misses }
 import ./search { Search }
 import ./sizes { PacketSize, SizeRange, min_size }
 
@@ -44,12 +44,12 @@ pub type Finder {
   // Whether a probe has been acknowledged since the last one was lost.
   is_witnessed: Bool = true,
   lost_witnesses: u8 = 0,
-  // How many data packets have been lost since one as large as any of them arrived, and the largest
-  // of their sizes.
+  // How many data packets have been lost since a packet as large as any of them arrived, and the
+  // largest of their sizes.
   unexplained_losses: u8 = 0,
   largest_lost: u16 = 0,
 }
-  claim @lost_witnesses <= patience + max_doublings and @unexplained_losses < max_misses
+  claim @lost_witnesses <= patience + max_doublings and @unexplained_losses <= max_misses
   // Only an acknowledged probe raises the working size.
   claim every pub method except [probe_arrived] { @size() <= (old self).size() }
   // Only an overdue probe or a complaint lowers it.
@@ -144,7 +144,11 @@ pub fn Finder.probe_arrived(edit self, probe: Probe) -> Bool {
   claim if result { @is_prompt() }
 
   if @awaited() != probe { return false }
-  if @awaiting is :trial { @loss.add_losses(@search.note_arrival()) }
+  if @awaiting is :trial {
+    @loss.add_losses(@search.note_arrival())
+    @excuse_losses()
+  }
+
   @loss.add_arrival()
   @is_witnessed = true
   @lost_witnesses = 0
@@ -162,17 +166,15 @@ pub fn Finder.data_arrived(edit self, size: u16) {
   @lost_witnesses = 0
   if @awaiting is :nothing { @stop_waiting() }
 
-  @loss.add_arrival()
-  if size >= @largest_lost {
-    @loss.add_losses(@unexplained_losses)
-    @forget_losses()
-  }
+  if size >= @largest_lost { @excuse_losses() }
+  if not @has_lost_run() { @loss.add_arrival() }
 
   // A full packet is as good as a probe of the working size.
   if size != @size() { return }
   if @search.floor is :blocked { @search.doubt() }
   if @search.is_checking() {
     @loss.add_losses(@search.note_arrival())
+    @excuse_losses()
     @stop_waiting()
   }
 }
@@ -185,18 +187,16 @@ pub fn Finder.data_lost(edit self, size: u16) {
 
   // Any other loss counts, and the count can't reach `max_misses`, so a run always brings a check.
   claim if size <= (old self).size() {
-    @search.check is not :unneeded or @unexplained_losses == old @unexplained_losses + 1
+    @search.is_in_doubt() or old @unexplained_losses < @unexplained_losses < max_misses
   }
 
-  if size > @size() or @search.is_checking() { return }
-  if @unexplained_losses + 1 < @loss.misses_needed() {
+  if size > @size() { return }
+  if not @has_lost_run() {
     @unexplained_losses += 1
     @largest_lost = max(@largest_lost, size)
-    return
   }
 
-  @forget_losses()
-  if @search.check is :waiting { return }
+  if not @has_lost_run() or @search.is_in_doubt() { return }
   if @awaited() is none { @stop_waiting() }  // A new doubt cuts short any pause.
   @search.doubt()
 }
@@ -221,6 +221,7 @@ pub fn Finder.data_refused(edit self, size: u16, limit: Int) -> Bool {
   claim if result and size <= (old self).size() { @size() <= limit }
 
   if not @is_plausible(size, limit) { return false }
+  if size <= @size() { @forget_losses() }  // They may not have fit either.
   next = @search.next_size()
   @search.note_complaint(size, u16(limit))
   if @search.next_size() != next { @stop_waiting() }
@@ -234,6 +235,19 @@ pub fn Finder.is_plausible(self, size: u16, limit: Int) -> Bool {
   @search.range.floor <= limit < size <= @search.range.ceiling
 }
 
+// Whether more data has been lost than luck would explain. Further losses aren't counted until the
+// run is excused or forgotten, so arrivals aren't either, or the path would look cleaner than it
+// is.
+fn Finder.has_lost_run(self) -> Bool {
+  @unexplained_losses >= min_misses and @unexplained_losses >= @loss.misses_needed()
+}
+
+// The lost data has turned out to fit, so it was background loss.
+fn Finder.excuse_losses(edit self) {
+  @loss.add_losses(@unexplained_losses)
+  @forget_losses()
+}
+
 fn Finder.forget_losses(edit self) {
   @unexplained_losses = 0
   @largest_lost = 0
@@ -243,7 +257,9 @@ fn Finder.give_up(edit self, now: MonotonicTime, timing: Timing) {
   match replace(edit @awaiting, :nothing) {
     :nothing => {}
     :trial => {
+      was_checking = @search.is_checking()
       @search.note_miss(@loss.misses_needed())
+      if was_checking and not @search.is_checking() { @forget_losses() }  // They didn't fit.
       @is_witnessed = false
     }
     :witness if @lost_witnesses < patience => {

@@ -183,6 +183,25 @@ test "a check that passes leaves no losses to be held against later packets" {
   expect rig.finder.status() == :settled
 }
 
+test "a run of losses is background loss if the check passes, and not if the path has shrunk" {
+  path_size = each(1300, 1472)
+  var rig = settled_at(1472)
+  rig.lose_data(3, 1472)
+  var expected = copy rig.finder.loss
+  if path_size == 1472 { expected.add_losses(3) }
+  for size in rig.run(1m, path_size) {
+    if size <= path_size { expected.add_arrival() }
+  }
+
+  expect rig.finder.size() == path_size and rig.finder.loss == expected
+}
+
+test "data that was lost before a complaint isn't background loss" {
+  var rig = settled_at(1472)
+  rig.lose_data(3, 1472)
+  expect rig.finder.data_refused(1472, 1300) and rig.finder.unexplained_losses == 0
+}
+
 test "a run of losses that's alarming on a clean path is ordinary on a lossy one" {
   var rig = settled_at(1472)
   for _ in 0..100 {

@@ -64,6 +64,8 @@ pub fn Search.next_size(self) -> PacketSize? {
   if suspect - @size == 1 { suspect } else { @size + (suspect - @size) / 2 }
 }
 
+pub fn Search.is_in_doubt(self) -> Bool { @check is not :unneeded }
+
 // Whether the next probe is a check of the working size.
 pub fn Search.is_checking(self) -> Bool { @check is :running }
 
@@ -123,7 +125,7 @@ fn Search.note_strike(edit self, misses_needed: u8) {
 // Has the working size checked. If there's a larger size to probe, that goes first, so that
 // frequent doubts can't stall the search. Should it arrive, there's no need for the check.
 pub fn Search.doubt(edit self) {
-  claim @check is not :unneeded
+  claim @is_in_doubt()
   claim @next_size() == ((old self).next_size() else @size)
 
   @check = if @is_checking() or @limit == @size { :running } else { :waiting }
