@@ -48,6 +48,14 @@ test "one lone packet is enough to notice that the route has shrunk" {
   expect simulation.output == stream(1300)
 }
 
+test "an idle sender notices that its route has shrunk" {
+  var simulation = Simulation.new(tunneled(each(1400, 1472)), 1)
+  simulation.run(1m)
+  simulation.route = tunneled(1300, each(Complaints.all))
+  simulation.run(11m)
+  expect simulation.sender.size() == 1300
+}
+
 test "a route that grows back is found again" {
   var simulation = Simulation.new(tunneled(1300, each(Complaints.all)), 1)
   simulation.run(1m)
