@@ -71,6 +71,18 @@ pub fn search_shrunken_path(edit search: Search, capacity: Int, misses_needed: u
   finish(edit search, capacity, misses_needed, doubts)
 }
 
+// However such a path has changed since a search settled, reopening the search puts it right.
+pub fn search_changed_path(edit search: Search, capacity: Int, misses_needed: u8, doubts: Doubts) {
+  require min_misses <= misses_needed <= max_misses and search.next_size() is none
+
+  claim terminates
+  claim search.size == capacity.clamp(old search.range.floor, old search.range.ceiling)
+  claim search.floor == if capacity < old search.range.floor { :blocked } else { :carried }
+
+  search.reopen()
+  finish(edit search, capacity, misses_needed, doubts)
+}
+
 fn finish(edit search: Search, capacity: Int, misses_needed: u8, doubts: Doubts) {
   proved require min_misses <= misses_needed <= max_misses
   proved require is_on_course(search, capacity)

@@ -321,6 +321,19 @@ test "whatever becomes of data, the search finds the size and ends" (
   expect swallowed <= 9 + max_misses
 }
 
+type AnyPathSize = Int where 1190 <= it <= 1480
+
+test "with no data at all, each change of the path is found by the next search" (
+  path_sizes: List<AnyPathSize>,
+) {
+  var rig = Rig {}
+  for path_size in path_sizes {
+    _ = rig.run(12m, path_size)
+    expect rig.finder.size() == path_size.clamp(1200, 1472)
+    expect (rig.finder.status() is :blocked) == (path_size < 1200)
+  }
+}
+
 test "a path that's below the floor is blocked" {
   var rig = settled_at(1200)
   rig.lose_data(3, 1200)
