@@ -34,7 +34,8 @@
 - A blocked path stops being `blocked` as soon as a probe or a data packet of the floor's size arrives.
   With no data to send, the floor is tried again once in each search interval.
 - A search that finds nothing above the floor probes the floor too, before it settles there.
-- An idle sender doesn't notice that its path has shrunk. It finds out when it next loses data.
+- With no full packets to lose, a sender notices that its path has shrunk only at its next search, up to
+  ten minutes later by default. So even a path that carries the ceiling gets one probe in each interval.
 - On a dead path, probing slows to one tiny probe every 65 timeouts, until a probe or any data arrives.
   Data is resent at every timeout.
 - An acknowledgment names its packet by a 32-bit number. One that's delayed while 2^32 more data packets

@@ -97,6 +97,7 @@ fn finish(edit search: Search, capacity: Int, misses_needed: u8, doubts: Doubts)
     invariant is_on_course(search, capacity) and search.range == old search.range
     decreases (
       Int(search.next_size() is not none),
+      Int(search.floor is :blocked),
       Int(search.size > max(capacity, search.range.floor)),
       search.limit - search.size,
       Int(search.floor is :untried),
@@ -113,11 +114,13 @@ fn finish(edit search: Search, capacity: Int, misses_needed: u8, doubts: Doubts)
   }
 }
 
-// Whether nothing that fits has been ruled out, and a working size that doesn't fit is due a probe.
+// Whether nothing that fits has been ruled out for good, and a working size that doesn't fit is due
+// a probe.
 spec fn is_on_course(search: Search, capacity: Int) -> Bool {
-  search.limit >= min(capacity, search.range.ceiling) and match search.floor {
-    :untried => true
-    :carried => search.size <= capacity or search.is_in_doubt()
-    :blocked => capacity < search.range.floor
+  is_open = search.limit >= min(capacity, search.range.ceiling)
+  match search.floor {
+    :untried => is_open
+    :carried => is_open and (search.size <= capacity or search.is_in_doubt())
+    :blocked => capacity < search.range.floor or search.is_checking()
   }
 }

@@ -9,6 +9,14 @@ test "a search follows a path down to below the floor" {
   expect search.size == 1200 and search.floor == :blocked
 }
 
+test "a reopened search follows a path up, down, below the floor and back" {
+  var search = search_new_path(SizeRange {}, 1400, min_misses, [false])
+  for capacity in [1472, 1300, 1170, 1400] {
+    search_changed_path(edit search, capacity, min_misses, [false])
+    expect search.size == max(capacity, 1200)
+  }
+}
+
 test "a search that's doubted before every probe still ends" {
   expect search_new_path(SizeRange {}, 1400, min_misses, [true]).size == 1400
 }

@@ -21,7 +21,7 @@ const max_doublings = 6
 pub data Timing {
   // How long to wait for an acknowledgment. It has to be longer than the path's round trip.
   timeout: Duration = 1s,
-  // How long a settled search rests before it looks for a larger size. This is RFC 8899's figure.
+  // How long a settled search rests before it looks for a change. This is RFC 8899's figure.
   search_interval: Duration = 10m,
 } where timeout > 0s and search_interval > 0s
 
@@ -121,13 +121,10 @@ pub fn Finder.poll(edit self, now: MonotonicTime, timing: Timing = Timing {}) ->
   @give_up(now, timing)
   if now < @deadline() { return none }
 
-  if @search.next_size() is none { @search.reopen() }
-  next = @search.next_size()
-
   // Checking a size that has worked doesn't put off the next search.
-  is_check = next == @size() and @search.floor is :carried
+  is_check = @search.is_checking() and @search.floor is :carried
   if not is_check { @next_search = now + timing.search_interval }
-  if next is none { return none }
+  if @search.next_size() is none { @search.reopen() }
 
   @awaiting = if @search.is_repeating() and not @is_witnessed { :witness } else { :trial }
   @last_number = @last_number +% 1

@@ -80,7 +80,7 @@ test "a path that has grown is found after the search interval, and not before" 
   _ = rig.run(1m, 1300)
   expect rig.run(9m, 1472) == []
   expect rig.run(1m, 1472) == [1301, 1472]
-  expect rig.run(24h, 1472) == []
+  expect rig.run(24h, 1472) == List.filled(24 * 6, 1472)
 }
 
 test "a dead path is probed about once a minute, and searched when it comes back" {
@@ -114,7 +114,8 @@ test "witnesses slow down after the fourth is lost, and start afresh in the next
 test "a finder at the ceiling wakes only once in each search interval" {
   var rig = settled_at(1472)
   now = rig.finder.deadline()
-  expect rig.finder.poll(now) is none and rig.finder.deadline() == now + 10m
+  expect rig.finder.probe_arrived(try rig.finder.poll(now))
+  expect rig.finder.deadline() == now + 10m
 }
 
 test "probe numbers wrap around" {

@@ -147,16 +147,17 @@ pub fn Search.note_complaint(edit self, packet_size: PacketSize, limit: PacketSi
   }
 }
 
-// Starts looking for a larger size again. It begins just a byte higher, which is the cheapest way
-// to learn that nothing has changed. If the path is blocked, it begins at the floor.
+// Starts a settled search again, since the path may have grown or shrunk. It begins just a byte
+// higher, which is the cheapest way to learn that nothing has changed, and checks the working size
+// unless that arrives. If the path is blocked, it begins at the floor.
 pub fn Search.reopen(edit self) {
   if @next_size() is not none { return }
-  if @floor is :blocked {
-    @doubt()
-  } else if @size < @range.ceiling {
+  if @floor is not :blocked and @size < @range.ceiling {
     @limit = @range.ceiling
     @suspect = @size + 1
   }
+
+  @doubt()
 }
 
 fn Search.accuse(edit self, size: PacketSize) {

@@ -45,15 +45,15 @@ test "no two unlucky losses change the answer" {
   }
 }
 
-test "reopening costs three probes if the path is the same, and finds a path that has grown" {
+test "reopening costs four probes if the path is the same, and finds a path that has grown" {
   var search = Search.new(SizeRange {})
   _ = search.run(1300)
   search.reopen()
-  expect search.run(1300) == [1301, 1301, 1301]
+  expect search.run(1300) == [1301, 1300, 1301, 1301]
   search.reopen()
   expect search.run(1472) == [1301, 1472]
   search.reopen()
-  expect search.run(1472) == []
+  expect search.run(1472) == [1472]
 }
 
 test "a range of one size needs one probe" {
@@ -123,6 +123,7 @@ test "a check doesn't wipe out the misses of a larger size" {
   var search = settled_at(1400)
   search.reopen()
   search.note_miss(min_misses)
+  _ = search.note_arrival()
   search.doubt()
   expect search.run(1400) == [1401, 1400, 1401]
 }
@@ -130,7 +131,7 @@ test "a check doesn't wipe out the misses of a larger size" {
 test "a complaint that ends the search doesn't end a doubt" {
   var search = settled_at(1400)
   search.reopen()
-  search.doubt()
+  expect search.is_in_doubt()
   search.note_complaint(1401, 1400)
   expect search.run(1400) == [1400]
 }
@@ -172,10 +173,11 @@ test "a complaint about a larger packet only casts doubt on the working size" {
 }
 
 test "a complaint that names the working size ends the search" {
-  var search = settled_at(1400)
-  search.reopen()
-  search.note_complaint(1401, 1400)
-  expect search.run(1400) == [] and search.size == 1400
+  var search = Search.new(SizeRange {})
+  search.note_miss(min_misses)
+  _ = search.note_arrival()
+  search.note_complaint(1404, 1336)
+  expect search.run(1336) == [] and search.size == 1336
 }
 
 test "a complaint doesn't clear the suspects that are within its limit" {
