@@ -209,6 +209,14 @@ pub spec fn Outbox.owes(self, at: Int) -> Bool {
     or @flights.items().any(flight => flight.fate is :flying and flight.piece.covers(at))
 }
 
+// Whether nothing is waiting to be resent, the window has no room for any new bytes that there are,
+// and the oldest piece in flight isn't overdue.
+pub spec fn Outbox.has_nothing_due(self, now: MonotonicTime, window: Size) -> Bool {
+  @resend.is_empty()
+    and (@sent_to == @buffer.end or @sent_to - @buffer.start >= window)
+    and if @flights.first() is some(oldest) { oldest.fate is :flying and oldest.due > now }
+}
+
 // Whether the byte at this offset has been confirmed or acknowledged, and so won't be sent again.
 pub spec fn Outbox.has_let_go(self, at: Int) -> Bool {
   claim if 0 <= at < @buffer.end { result or @owes(at) }

@@ -86,6 +86,9 @@ pub fn Sender.poll(edit self, now: MonotonicTime, edit packet: List<u8>) -> Bool
         == @written()[header.offset..header.offset + packet.size - header_size]
   }
 
+  // It stops only when there's no data to send.
+  claim result or @outbox.has_nothing_due(now, @window)
+
   // The working size falls only when at least the third probe of that size in a row is lost.
   claim @finder.strikes() <= (old @finder).strikes() + Int((old @finder).is_overdue(now))
   claim if @size() < (old self).size() {
