@@ -7,6 +7,18 @@
   it's about a packet that was thought to fit.
 - **What size is used before any probe is acknowledged?** The spec doesn't say. The caller names a
   floor that every path is expected to carry. The working size starts there, and falls back to it.
+- **Should the timeout follow the round trip?** It's fixed, at 1 s by default, and a probe's late
+  acknowledgment is ignored. On a slower path, data still arrives but the size never changes. So if a
+  new route is both slower than that and smaller, the stream stalls for good, with the status
+  `searching`. The alternative is to measure the round trip, which makes each record larger.
+- **Should packets have a checksum?** They rely on the layer below, such as UDP's. Without one, a
+  flipped bit in data reaches the output unnoticed, and one in an acknowledgment can stall the stream.
+  Adding one changes the wire format.
+- **Are 32-bit packet numbers enough?** An acknowledgment that's delayed while 2^32 more data packets
+  are sent (6 TB at the default ceiling) is taken for a later packet's. If that packet is lost, the
+  stream stalls for good, with the status `settled`. Wider numbers change the wire format.
+- **Should data be cut below the floor on a blocked path?** It isn't, so full packets wait until the
+  path recovers, and rule 6 holds only down to the floor. A caller who wants less can name a lower floor.
 
 ## Rules that must always hold
 1. The working size rises only after a probe of that size is acknowledged.
@@ -27,7 +39,9 @@
   sender that has fallen back uses the floor.
 - A probe's acknowledgment that comes after its timeout is ignored.
 - Lost data doesn't interrupt a search. The working size is checked after the next probe for a larger
-  size, and only if that's lost.
+  size, unless that arrives.
+- Only a packet at least as large excuses a lost one. So on a lossy path, data of mixed sizes brings more
+  checks than full packets do: about one probe for every 300 packets at 5% loss each way.
 - However bad the loss, 32 misses rule a size out.
 - The working size never goes below the floor. If the floor doesn't get through and tiny probes do, the
   status is `blocked`, and data is kept and resent until the path recovers.
@@ -38,8 +52,6 @@
   ten minutes later by default. So even a path that carries the ceiling gets one probe in each interval.
 - On a dead path, probing slows to one tiny probe every 65 timeouts, until a probe or any data arrives.
   Data is resent at every timeout.
-- An acknowledgment names its packet by a 32-bit number. One that's delayed while 2^32 more data packets
-  are sent may be taken for a later packet's, which can stall the stream.
 - Bytes whose acknowledgment was lost may cross the wire twice. The receiver passes them on once.
 - A receiver spends at most 1 MiB, by default, on pieces that come early, and doesn't acknowledge any
   that it has no room for.

@@ -64,6 +64,7 @@ pub fn Search.next_size(self) -> PacketSize? {
   if suspect - @size == 1 { suspect } else { @size + (suspect - @size) / 2 }
 }
 
+// Whether a check of the working size is waiting or running.
 pub fn Search.is_in_doubt(self) -> Bool { @check is not :unneeded }
 
 // Whether the next probe is a check of the working size.
