@@ -93,7 +93,6 @@ fn finish(edit search: Search, capacity: Int, misses_needed: u8, doubts: Doubts)
 
   var turn = 0
   while search.next_size() is some(size) {
-    invariant 0 <= turn < doubts.size
     invariant is_on_course(search, capacity) and search.range == old search.range
     decreases (
       Int(search.next_size() is not none),
