@@ -1,4 +1,4 @@
-import ./pathsize { SizeRange }
+import ./pathsize { SizeRange, Timing }
 import ./route { Complaints, Hop, Tunnel }
 
 // A path that carries `capacity`, because of two nested tunnels that both treat complaints alike.
@@ -202,4 +202,43 @@ test "whatever the path does, the stream arrives intact and the size is found" (
 
     size = new_size
   }
+}
+
+// A silent path that carries `capacity`.
+fn slow(capacity: Int, round_trip: Duration) -> Route {
+  Route { ..tunneled(capacity), delay: round_trip / 2 }
+}
+
+// Returns a simulation that has settled at 1472, on a path with a round trip of 40 ms.
+fn at_ceiling(timeout: Duration = 1s, seed: Int = 1) -> Simulation {
+  options = Options { timing: Timing { timeout } }
+  var simulation = Simulation.new(tunneled(1472), seed, options)
+  simulation.run(1m)
+  expect simulation.sender.size() == 1472 and simulation.sender.status() == :settled
+  simulation
+}
+
+// Writes `size` bytes, lets `span` pass, and returns whether just those bytes arrived.
+fn Simulation.carries(edit self, size: Int, span: Duration) -> Bool {
+  @sender.write(stream(size))
+  @run(span)
+  @output.take() == stream(size)
+}
+
+test "a route that's both smaller and slower than the timeout doesn't stall the stream" {
+  (timeout, round_trip, arrives_in, is_found_in) =
+    each((1s, 1200ms, 1m, 3m), (1s, 20s, 20m, 1h), (100ms, 150ms, 10s, 30s))
+
+  var simulation = at_ceiling(timeout)
+  simulation.route = slow(1300, round_trip)
+  expect simulation.carries(100_000, arrives_in)
+  simulation.run(is_found_in - arrives_in)
+  expect simulation.sender.size() == 1300
+}
+
+test "the size of a new path that's slower than the timeout is found" {
+  var simulation = Simulation.new(slow(1400, 1200ms), 1)
+  simulation.run(3m)
+  expect simulation.sender.size() == 1400 and simulation.sender.status() == :settled
+  expect simulation.probe_count() <= 40
 }
