@@ -242,3 +242,46 @@ test "the size of a new path that's slower than the timeout is found" {
   expect simulation.sender.size() == 1400 and simulation.sender.status() == :settled
   expect simulation.probe_count() <= 40
 }
+
+// Round trips are in tenths of the timeout, and the length of a phase is in timeouts.
+type Tenths = Int where 1 <= it < 640
+type Phase { capacity: Capacity, round_trip: Tenths, loss: Percent, writes: u16, length: u8 }
+type Phases = List<Phase> where it.size <= 3
+type UsableCapacity = Int where 1200 <= it <= 1472
+
+// Goes through the phases, and returns what was written.
+fn Simulation.endure(edit self, phases: Phases, timeout: Duration) -> List<u8> {
+  var written = List<u8>()
+  for phase in phases {
+    @route = slow(phase.capacity, timeout * phase.round_trip / 10)
+    @route.loss = F64(phase.loss) / 100.0
+    @sender.write(stream(phase.writes))
+    written.extend(stream(phase.writes))
+    @run(timeout * Int(phase.length))
+  }
+
+  written
+}
+
+test "whatever came before, data moves and the size is found at a pace that suits the round trip" (
+  phases: Phases,
+  capacity: UsableCapacity,
+  tenths: Tenths,
+  seed: Int,
+) {
+  timeout = [100ms, 1s, 3s][seed.floor_mod(3)]
+  var simulation = at_ceiling(timeout, seed)
+  written = simulation.endure(phases, timeout)
+
+  round_trip = timeout * tenths / 10
+  simulation.route = slow(capacity, round_trip)
+  simulation.sender.write(stream(5000))
+
+  // An outage's pause and the waits from earlier routes have to run out. Then, after heavy loss, it
+  // takes up to 32 misses to rule a size out, each with a wait and a witness.
+  span = timeout * 300 + round_trip * 150
+  simulation.run(span)
+  expect simulation.output == written + stream(5000)
+  simulation.run(10m + span)
+  expect simulation.sender.size() == capacity
+}
