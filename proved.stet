@@ -8,7 +8,8 @@ import ./core/sizes { SizeRange }
 // Everything that can happen to a finder, apart from a complaint.
 pub type Event =
   | poll(MonotonicTime, Timing)
-  | probe_arrived(Probe)
+  | probe_arrived(Probe, MonotonicTime, Timing)
+  | time_packet(u16, MonotonicTime, MonotonicTime, Timing)
   | data_arrived(u16)
   | data_lost(u16)
 
@@ -28,7 +29,8 @@ pub fn count_lost_probes(edit finder: Finder, events: [Event]) -> Int {
         if finder.awaited() is not none and now >= finder.deadline() { lost += 1 }
         _ = finder.poll(now, timing)
       }
-      :probe_arrived(probe) => _ = finder.probe_arrived(probe)
+      :probe_arrived(probe, now, timing) => _ = finder.probe_arrived(probe, now, timing)
+      :time_packet(size, sent, now, timing) => finder.time_packet(size, sent, now, timing)
       :data_arrived(size) => finder.data_arrived(size)
       :data_lost(size) => finder.data_lost(size)
     }

@@ -24,7 +24,7 @@ test "a search that's doubted before every probe still ends" {
 test "a probe counts as lost only once it's overdue" {
   var finder = Finder.new()
   start = Clock.monotonic()
-  expect finder.probe_arrived(try finder.poll(start))
+  expect finder.probe_arrived(try finder.poll(start), start, Timing {})
 
   polls = [0ms, 999ms, 1s].map(elapsed => Event.poll(start + elapsed, Timing {}))
   expect count_lost_probes(edit finder, List.filled(max_misses, Event.data_lost(1472)) + polls) == 1

@@ -65,6 +65,9 @@ pub fn Simulation.run(edit self, span: Duration) {
   @elapsed = end
 }
 
+// Returns the time on the sender's clock.
+pub fn Simulation.now(self) -> MonotonicTime { start + @elapsed }
+
 // Returns how many probes the log has, including witnesses.
 pub fn Simulation.probe_count(self) -> Int { @log.count(entry => entry.event is :probe_sent(_, _)) }
 
@@ -72,7 +75,7 @@ fn Simulation.send_all(edit self) {
   loop {
     size = @sender.size()
     var packet = List<u8>()
-    is_ready = @sender.poll(start + @elapsed, edit packet)
+    is_ready = @sender.poll(@now(), edit packet)
     @note_change_from(size)
     if not is_ready { return }
 
@@ -109,7 +112,7 @@ fn Simulation.deliver(edit self, message: Message) {
         @note(:probe_acknowledged(header.size))
       }
 
-      @sender.receive(reply)
+      @sender.receive(reply, @now())
     }
     :complaint(quote, limit) => if @sender.receive_complaint(quote, limit) {
       @note(:complaint_believed(limit))

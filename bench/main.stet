@@ -1,6 +1,6 @@
 // Measures how well the search does under loss, and how fast the package runs.
 
-import pathsize { Finder, Receiver, Sender, SizeRange, Options }
+import pathsize { Finder, Receiver, Sender, SizeRange, Options, Timing }
 import pathsize/route { Hop, Route }
 import pathsize/simulation { Simulation }
 
@@ -28,10 +28,11 @@ fn measure_destinations(count: Int) {
   began = Clock.monotonic()
   var finders = List.filled(count, Finder.new()), probes = 0
   for second in 0..30 {
+    now = start + second * 1s
     for i, edit finder in finders {
-      probe = finder.poll(start + second * 1s) else continue
+      probe = finder.poll(now) else continue
       probes += 1
-      if probe.size <= 1200 + i % 273 { _ = finder.probe_arrived(probe) }
+      if probe.size <= 1200 + i % 273 { _ = finder.probe_arrived(probe, now, Timing {}) }
     }
   }
 
@@ -49,7 +50,7 @@ fn measure_stream(megabytes: Int) {
   for _ in 0..megabytes * 16 {
     sender.write(chunk)
     while sender.poll(start, edit packet) {
-      if receiver.receive(packet, edit output) is some(reply) { sender.receive(reply) }
+      if receiver.receive(packet, edit output) is some(reply) { sender.receive(reply, start) }
     }
 
     output.clear()

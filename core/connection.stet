@@ -113,10 +113,10 @@ pub fn Connection.deliver_packet(edit self, at: Size) {
 }
 
 // This is the one limit on delay. An acknowledgment has to arrive before its number is used again.
-pub fn Connection.deliver_ack(edit self, at: Size) {
+pub fn Connection.deliver_ack(edit self, at: Size, now: MonotonicTime) {
   require at < @acks.size and @is_recent(@acks[at].packet)
 
-  @sender.receive(@acks[at].bytes)
+  @sender.receive(@acks[at].bytes, now)
 }
 
 // Anyone may complain about anything.
@@ -135,10 +135,10 @@ pub fn Connection.meddle_with_receiver(edit self, packet: [u8]) -> [u8; header_s
 }
 
 // Gives the sender anything but an acknowledgment of data under the token.
-pub fn Connection.meddle_with_sender(edit self, packet: [u8]) {
+pub fn Connection.meddle_with_sender(edit self, packet: [u8], now: MonotonicTime) {
   require not @has_kind(packet, :payload_ack)
 
-  @sender.receive(packet)
+  @sender.receive(packet, now)
 }
 
 fn Connection.has_kind(self, packet: [u8], kind: wire.Kind) -> Bool {

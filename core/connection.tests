@@ -30,14 +30,14 @@ fn Connection.take_step(edit self, step: Step, edit now: MonotonicTime) {
       cut_short = copy @packets[at][..@packets[at].size - 1]
       expect @meddle_with_receiver(cut_short) is none
     }
-    :deliver_ack(back) => if latest(@acks.size, back) is some(at) { @deliver_ack(at) }
+    :deliver_ack(back) => if latest(@acks.size, back) is some(at) { @deliver_ack(at, now) }
     :complain(back) => if latest(@packets.size, back) is some(at) { @complain(@packets[at], 32) }
     :answer_probe => {
       // A copy of the sender shows the probe that the real one is about to send.
       var ahead = copy @sender, probe = List<u8>()
       if not ahead.poll(now, edit probe) or not @has_kind(probe, :probe) { return }
       @poll(now)
-      if @meddle_with_receiver(probe) is some(reply) { @meddle_with_sender(reply) }
+      if @meddle_with_receiver(probe) is some(reply) { @meddle_with_sender(reply, now) }
     }
   }
 }
@@ -64,7 +64,7 @@ test "after any abuse, a network that behaves gets the whole stream across" (ste
     now += 1s
     while connection.sender.deadline() <= now { connection.poll(now) }
     for at in first_packet..connection.packets.size { connection.deliver_packet(at) }
-    for at in first_ack..connection.acks.size { connection.deliver_ack(at) }
+    for at in first_ack..connection.acks.size { connection.deliver_ack(at, now) }
     expect connection.sender.queued() < queued
   }
 

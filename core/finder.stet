@@ -4,22 +4,27 @@
 // A lost probe only says something about its size if the path was working. So before a lost size is
 // tried again, a tiny *witness* probe has to get through. An outage of any length then counts as
 // one loss, and the witnesses that go missing measure the background loss.
+//
+// A path that's slower than the wait looks like an outage, until a probe that was given up is
+// acknowledged after all. There's room to remember one of those, and to time it.
 
 must not panic
 
 import ./loss { BackgroundLoss, max_misses, min_misses }
 import ./search { Search }
 import ./sizes { PacketSize, SizeRange, min_size }
+import ./wait { Stretch, max_stretch }
 
 // This many witnesses may be lost in a row by chance. Any more are put down to an outage, which
 // isn't background loss, and the pause between them starts to double.
 const patience = 4
 
-// The pause stops growing at 2^6 timeouts.
+// The pause stops growing at 2^6 timeouts. That's long enough to time a witness on the slowest
+// path.
 const max_doublings = 6
 
 pub data Timing {
-  // How long to wait for an acknowledgment. It has to be longer than the path's round trip.
+  // The shortest wait for an acknowledgment. On a slow path the wait grows, up to 64 times this.
   timeout: Duration = 1s,
   // How long a settled search rests before it looks for a change. This is RFC 8899's figure.
   search_interval: Duration = 10m,
@@ -37,6 +42,7 @@ pub type Finder {
   // When the probe that's out counts as lost. If none is out, the earliest time to send the next.
   due: MonotonicTime = MonotonicTime.distant_past(),
   next_search: MonotonicTime = MonotonicTime.distant_past(),
+  given_up_sent: MonotonicTime = MonotonicTime.distant_past(),
   search: Search,
   loss: BackgroundLoss = BackgroundLoss.new(),
   last_number: u32 = 0,
@@ -48,6 +54,11 @@ pub type Finder {
   // largest of their sizes.
   unexplained_losses: u8 = 0,
   largest_lost: u16 = 0,
+  // The size of the probe that `given_up` returns, and how many have been sent since. As a record
+  // with its whole number and `given_up_sent`, it would take a Finder past 64 bytes.
+  given_up_size: PacketSize? = none,
+  given_up_age: u8 = 0,
+  stretch: Stretch = 1,
 }
   claim @lost_witnesses <= patience + max_doublings and @unexplained_losses <= max_misses
   // Only an acknowledged probe raises the working size.
@@ -61,7 +72,7 @@ pub type Finder {
     if @search.floor is :carried { old @search.floor is :carried }
   }
   // Whatever becomes of data, a probe for a larger size is seen through.
-  claim every pub method except [poll, probe_arrived, probe_refused, data_refused] {
+  claim every pub method except [poll, probe_arrived, time_packet, probe_refused, data_refused] {
     if (old self).awaited() is some(probe) and probe.size > (old self).size() {
       @awaited() == probe and @deadline() == (old self).deadline()
     }
@@ -99,6 +110,14 @@ pub fn Finder.awaited(self) -> Probe? {
   }
 }
 
+// Returns the one probe that was given up, and whose acknowledgment would still be timed.
+internal fn Finder.given_up(self) -> Probe? {
+  Probe { number: @last_number -% u32(@given_up_age), size: try @given_up_size }
+}
+
+// Returns how long to wait for a packet's acknowledgment before counting it as lost.
+pub fn Finder.wait(self, timing: Timing = Timing {}) -> Duration { timing.timeout * Int(@stretch) }
+
 // Returns when to call `poll` next, unless something arrives first. It may be in the past.
 pub fn Finder.deadline(self) -> MonotonicTime {
   if @awaiting is :nothing and @search.next_size() is none { max(@due, @next_search) } else { @due }
@@ -128,19 +147,27 @@ pub fn Finder.poll(edit self, now: MonotonicTime, timing: Timing = Timing {}) ->
 
   @awaiting = if @search.is_repeating() and not @is_witnessed { :witness } else { :trial }
   @last_number = @last_number +% 1
-  @due = now + timing.timeout
+  if @given_up_age < u8.max_value() { @given_up_age += 1 } else { @given_up_size = none }
+  @due = now + @wait(timing)
   @awaited()
 }
 
-// Reports that the far end received all of a probe. Returns false, and changes nothing, unless it's
-// the one that's awaited.
-pub fn Finder.probe_arrived(edit self, probe: Probe) -> Bool {
+// Reports that the far end received all of a probe, and that its acknowledgment came at `now`.
+// Returns false unless it's the one that's awaited. One that was given up may still show that the
+// path is slow, but says nothing about the size. `timing` has to be what `poll` is given.
+pub fn Finder.probe_arrived(edit self, probe: Probe, now: MonotonicTime, timing: Timing) -> Bool {
   claim result == ((old self).awaited() == probe)
-  claim result or identical(self, old self)
+  claim result or (old self).given_up() == probe or identical(self, old self)
+  claim result or (identical(@search, old @search) and @awaited() == (old self).awaited())
   claim @size() == if result { max((old self).size(), probe.size) } else { (old self).size() }
   claim if result { @is_prompt() }
 
-  if @awaited() != probe { return false }
+  if @awaited() != probe {
+    if @given_up() == probe { @time_packet(probe.size, @given_up_sent, now, timing) }
+    return false
+  }
+
+  @time_packet(probe.size, @due - @wait(timing), now, timing)
   if @awaiting is :trial {
     @loss.add_losses(@search.note_arrival())
     @excuse_losses()
@@ -153,15 +180,40 @@ pub fn Finder.probe_arrived(edit self, probe: Probe) -> Bool {
   true
 }
 
+// Fits the wait to a packet of this size that was sent at `sent`, and first acknowledged at `now`.
+// The caller must have checked that it sent that packet. `probe_arrived` does this for probes.
+pub fn Finder.time_packet(
+  edit self,
+  size: u16,
+  sent: MonotonicTime,
+  now: MonotonicTime,
+  timing: Timing,
+) {
+  claim identical(@search, old @search) and @awaited() == (old self).awaited()
+
+  old_wait = @wait(timing)
+  if now - sent >= old_wait {
+    // The wait was too short, so the missing witnesses were neither loss nor an outage.
+    @loss.take_back_losses(min(@lost_witnesses, patience))
+    @end_outage()
+  }
+
+  @stretch = wait.adjust(@stretch, now - sent, timing.timeout)
+  if @awaiting is not :nothing { @due += @wait(timing) - old_wait }
+
+  // An earlier probe that was no larger could now only tell how slow the path used to be.
+  if @given_up_size is some(earlier) and earlier <= size and @given_up_sent <= sent {
+    @given_up_size = none
+  }
+}
+
 // Reports that a data packet of this size arrived. Report arrivals and losses in the order that the
 // packets were sent, or scattered losses will look like a run, and cost a probe.
 pub fn Finder.data_arrived(edit self, size: u16) {
   claim @is_prompt()
 
-  // Any outage is over. But this isn't a witness, since it may have been sent before the last
-  // probe.
-  @lost_witnesses = 0
-  if @awaiting is :nothing { @stop_waiting() }
+  // This isn't a witness, since it may have been sent before the last probe.
+  @end_outage()
 
   if size >= @largest_lost { @excuse_losses() }
   if not @has_lost_run() { @loss.add_arrival() }
@@ -250,7 +302,28 @@ fn Finder.forget_losses(edit self) {
   @largest_lost = 0
 }
 
+fn Finder.end_outage(edit self) {
+  @lost_witnesses = 0
+  if @awaiting is :nothing { @stop_waiting() }
+}
+
+// Whether to remember a probe that's being given up, in place of the one before. The older would be
+// answered first, but a smaller one is likelier to fit. In an outage the older may well be lost, so
+// each witness has a turn, which lasts for its pause.
+fn Finder.should_remember(self, probe: Probe, now: MonotonicTime, timing: Timing) -> Bool {
+  earlier = @given_up_size else return true
+  probe.size < earlier
+    or @lost_witnesses >= patience
+    or now - @given_up_sent >= timing.timeout * max_stretch
+}
+
 fn Finder.give_up(edit self, now: MonotonicTime, timing: Timing) {
+  if @awaited() is some(probe) and @should_remember(probe, now, timing) {
+    @given_up_size = probe.size
+    @given_up_sent = @due - @wait(timing)
+    @given_up_age = 0
+  }
+
   match replace(edit @awaiting, :nothing) {
     :nothing => {}
     :trial => {

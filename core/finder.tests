@@ -3,6 +3,8 @@ import random
 // A finder and its clock, on a path that answers at once.
 type Rig { finder: Finder = Finder.new(), now: MonotonicTime = MonotonicTime.distant_past() }
 
+fn Rig.answer(edit self, probe: Probe) -> Bool { @finder.probe_arrived(probe, @now, Timing {}) }
+
 // Runs for `span` on a path that carries `path_size`, and returns the sizes that were probed.
 fn Rig.run(edit self, span: Duration, path_size: Int) -> List<Int> {
   end = @now + span
@@ -11,7 +13,7 @@ fn Rig.run(edit self, span: Duration, path_size: Int) -> List<Int> {
     @now = max(@now, @finder.deadline())
     probe = @finder.poll(@now) else continue
     probed.push(probe.size)
-    if probe.size <= path_size { expect @finder.probe_arrived(probe) }
+    if probe.size <= path_size { expect @answer(probe) }
   }
 
   @now = end
@@ -36,7 +38,7 @@ fn tries_after_losing_witnesses(lost: Int) -> Int {
     tries += Int(probe.size == 1401)
     witnesses += Int(probe.size == min_size)
     is_lost = if probe.size == min_size { witnesses <= lost } else { probe.size > 1400 }
-    if not is_lost { expect rig.finder.probe_arrived(probe) }
+    if not is_lost { expect rig.answer(probe) }
   }
 
   expect rig.finder.size() == 1400
@@ -67,12 +69,13 @@ test "one probe is out at a time, until its timeout" {
 
 test "an acknowledgment counts only once, and only for the awaited number and size" {
   var finder = Finder.new()
-  probe = try finder.poll(Clock.monotonic())
-  expect not finder.probe_arrived(Probe { ..probe, number: 2 })
-  expect not finder.probe_arrived(Probe { ..probe, size: 1471 })
+  now = Clock.monotonic()
+  probe = try finder.poll(now)
+  expect not finder.probe_arrived(Probe { ..probe, number: 2 }, now, Timing {})
+  expect not finder.probe_arrived(Probe { ..probe, size: 1471 }, now, Timing {})
   expect finder.size() == 1200
-  expect finder.probe_arrived(probe) and finder.size() == 1472
-  expect not finder.probe_arrived(probe)
+  expect finder.probe_arrived(probe, now, Timing {}) and finder.size() == 1472
+  expect not finder.probe_arrived(probe, now, Timing {})
 }
 
 test "a path that has grown is found after the search interval, and not before" {
@@ -114,7 +117,7 @@ test "witnesses slow down after the fourth is lost, and start afresh in the next
 test "a finder at the ceiling wakes only once in each search interval" {
   var rig = settled_at(1472)
   now = rig.finder.deadline()
-  expect rig.finder.probe_arrived(try rig.finder.poll(now))
+  expect rig.finder.probe_arrived(try rig.finder.poll(now), now, Timing {})
   expect rig.finder.deadline() == now + 10m
 }
 
@@ -240,7 +243,7 @@ test "whatever sizes are sent, the finder's idea of the loss keeps up with the r
     }
 
     if rig.finder.poll(rig.now) is some(probe) and rng.below(100) >= percent {
-      expect rig.finder.probe_arrived(probe)
+      expect rig.answer(probe)
     }
 
     needed += rig.finder.loss.misses_needed()
@@ -305,7 +308,7 @@ test "whatever becomes of data, the search finds the size and ends" (
   var rig = Rig {}, answer: Probe? = none, swallowed = 0
   for round in 0..1000 {
     rig.now += 250ms
-    if answer.take() is some(probe) { _ = rig.finder.probe_arrived(probe) }
+    if answer.take() is some(probe) { _ = rig.answer(probe) }
     match pattern[round % pattern.size] {
       :nothing => {}
       :lost_run => rig.lose_data(max_misses, rig.finder.size())
@@ -396,9 +399,96 @@ test "an answer from before a fallback doesn't raise the size again" {
   var rig = settled_at(1400)
   probe = try rig.finder.poll(rig.now + 1h)
   expect rig.finder.data_refused(1400, 1300)
-  expect not rig.finder.probe_arrived(probe) and rig.finder.size() == 1200
+  expect not rig.finder.probe_arrived(probe, rig.now + 1h, Timing {}) and rig.finder.size() == 1200
 }
 
 test "a timeout or a search interval of zero is refused" (timing: Timing) {
   expect timing.timeout > 0s and timing.search_interval > 0s
+}
+
+// Runs for `span` on a path that answers after `round_trip`, and returns the sizes that were
+// probed.
+fn Rig.run_slowly(edit self, span: Duration, path_size: Int, round_trip: Duration) -> List<Int> {
+  end = @now + span
+  var probed = List<Int>(), answers = Deque<(MonotonicTime, Probe)>()
+  loop {
+    if answers.first() is some((time, probe)) and time < min(@finder.deadline(), end) {
+      @now = time
+      _ = @answer(probe)
+      _ = answers.pop_front()
+    } else if @finder.deadline() < end {
+      @now = max(@now, @finder.deadline())
+      probe = @finder.poll(@now) else continue
+      probed.push(probe.size)
+      if probe.size <= path_size { answers.push_back((@now + round_trip, probe)) }
+    } else {
+      @now = end
+      return probed
+    }
+  }
+}
+
+test "a slow path's size is found in few probes" {
+  (round_trip, span) = each((1s, 3m), (1200ms, 3m), (7s, 5m), (30s, 20m), (63s, 25m))
+  var rig = Rig {}
+  expect rig.run_slowly(span, 1400, round_trip).size <= 40
+  expect rig.finder.size() == 1400 and rig.finder.status() == :settled
+}
+
+test "an idle path that's fast again has a short wait after its next search" {
+  path_size = each(1400, 1472)
+  var rig = Rig {}
+  _ = rig.run_slowly(1h, path_size, 20s)
+  expect rig.finder.wait() == 40s
+  _ = rig.run_slowly(12m, path_size, 40ms)
+  expect rig.finder.wait() == 1s
+}
+
+// Lets the deadline come, and returns the probe that's then sent.
+fn Rig.next_probe(edit self) -> Probe? {
+  @now = max(@now, @finder.deadline())
+  @finder.poll(@now)
+}
+
+test "a late acknowledgment lengthens the wait, once, and doesn't raise the size" {
+  var rig = Rig {}
+  first = try rig.next_probe()
+  second = try rig.next_probe()
+  second_sent = rig.now
+  for _ in 0..2 {
+    rig.now += 400ms
+    expect not rig.answer(first) and rig.finder.size() == 1200
+    expect rig.finder.awaited() == second and rig.finder.deadline() == second_sent + 3s
+  }
+}
+
+test "an acknowledgment of a probe that was never sent changes nothing" {
+  var rig = Rig {}
+  for _ in 0..each(0..14) { _ = rig.next_probe() }
+  before = rig.finder
+  rig.now += 900ms
+  for number in [0, 20, 999_999, u32.max_value()] {
+    for size in [32, 1336, 1472] {
+      _ = rig.answer(Probe { number: u32(number), size: u16(size) })
+    }
+  }
+
+  for number in 0..20 { _ = rig.answer(Probe { number: u32(number), size: 1471 }) }
+  expect rig.finder == before
+}
+
+test "an acknowledgment that a later packet has overtaken doesn't lengthen the wait" {
+  var rig = settled_at(1472)
+  rig.lose_data(3, 1472)
+  check = try rig.next_probe()
+  _ = rig.next_probe()
+  rig.finder.time_packet(1472, rig.now, rig.now + 40ms, Timing {})
+  rig.now += 20s
+  expect not rig.answer(check) and rig.finder.wait() == 1s
+}
+
+test "witnesses that were only late aren't background loss" {
+  var rig = settled_at(1472)
+  rig.lose_data(3, 1472)
+  expect rig.run_slowly(10m, 1300, 20s).count(size => size == 1472) == min_misses
 }

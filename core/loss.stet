@@ -34,6 +34,9 @@ pub fn BackgroundLoss.add_losses(edit self, count: u8) {
   @losses += count
 }
 
+// Takes back losses that have turned out to be delays, as far as they haven't faded already.
+pub fn BackgroundLoss.take_back_losses(edit self, count: u8) { @losses -= min(count, @losses) }
+
 fn BackgroundLoss.fade(edit self) {
   @arrivals /= 2
   @losses /= 2

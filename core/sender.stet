@@ -120,8 +120,8 @@ pub fn Sender.poll(edit self, now: MonotonicTime, edit packet: List<u8>) -> Bool
   true
 }
 
-// Handles a packet from the receiver. Anything that isn't an acknowledgment from it is ignored.
-pub fn Sender.receive(edit self, packet: [u8]) {
+// Handles a packet that came at `now`. Anything but an acknowledgment from the receiver is ignored.
+pub fn Sender.receive(edit self, packet: [u8], now: MonotonicTime) {
   // The working size rises only to that of a probe that was sent, and that this acknowledges.
   claim if @size() > (old self).size() {
     wire.decode(packet) is some(ack)
@@ -147,7 +147,7 @@ pub fn Sender.receive(edit self, packet: [u8]) {
 
   match header.kind {
     :probe_ack => if PacketSize.of(header.size) is some(size) {
-      _ = @finder.probe_arrived(Probe { number: header.number, size })
+      _ = @finder.probe_arrived(Probe { number: header.number, size }, now, @timing)
     }
     :payload_ack => if header.offset <= @outbox.sent_to {
       @outbox.acknowledge(header.number)

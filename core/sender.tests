@@ -15,10 +15,10 @@ fn Sender.flush(edit self, elapsed: Duration = 0s) -> List<List<u8>> {
 fn sizes_of(packets: [List<u8>]) -> List<Int> { packets.map(packet => packet.size) }
 
 // Gives the packets to a new receiver, and its replies to the sender. Returns what it passed on.
-fn Sender.deliver(edit self, packets: [List<u8>]) -> List<u8> {
+fn Sender.deliver(edit self, packets: [List<u8>], elapsed: Duration = 0s) -> List<u8> {
   var receiver = Receiver.new(token), output = List<u8>()
   for packet in packets {
-    if receiver.receive(packet, edit output) is some(reply) { @receive(reply) }
+    if receiver.receive(packet, edit output) is some(reply) { @receive(reply, start + elapsed) }
   }
 
   output
@@ -77,11 +77,11 @@ test "replies that are forged, reflected or impossible change nothing" {
     Header { kind: :payload_ack, size: 123, number: 0, token, offset: 101 },
   ]
 
-  for header in forgeries { sender.receive(header.encode()) }
-  for packet in packets { sender.receive(packet) }
-  sender.receive([])
+  for header in forgeries { sender.receive(header.encode(), start) }
+  for packet in packets { sender.receive(packet, start) }
+  sender.receive([], start)
   expect sender.acts_like(before)
-  sender.receive(probe_ack.encode())
+  sender.receive(probe_ack.encode(), start)
   expect sender.size() == 1472
 }
 
@@ -143,7 +143,7 @@ test "the deadline has passed whenever there's something to send or to note" {
   expect sender.deadline() <= start
   packets = sender.flush(5s)
   expect sender.deadline() == start + 6s
-  _ = sender.deliver(packets[..1])
+  _ = sender.deliver(packets[..1], 5s)
   expect sender.deadline() <= start
   expect sender.flush(5s) == [] and sender.deadline() == start + 6s
 

@@ -6,7 +6,7 @@ import pathsize { Receiver, Sender }
 
 const count = 20_000
 
-// A Sender takes 216 bytes, and the rest allows for the allocator's own growth.
+// A Sender takes 232 bytes, and the rest allows for the allocator's own growth.
 const max_bytes_each = 400
 
 // Returns none on a system that doesn't report it this way.
@@ -26,7 +26,7 @@ fn used_sender(bytes: [u8]) -> Sender {
     if sender.queued() == 0 { return sender }
     for at, sent in packets.take() {
       if is_first and at % 2 == 1 { continue }
-      if receiver.receive(sent, edit output) is some(reply) { sender.receive(reply) }
+      if receiver.receive(sent, edit output) is some(reply) { sender.receive(reply, now) }
     }
 
     is_first = false
