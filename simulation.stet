@@ -35,6 +35,8 @@ pub type Simulation {
   pub output: List<u8> = [],
   pub log: List<Entry> = [],
   pub readonly elapsed: Duration = 0s,
+  // How many data packets have been sent, whatever became of them.
+  pub readonly data_count: Int = 0,
   receiver: Receiver,
   rng: random.Rng,
   in_transit: Heap<Delivery> = Heap(),
@@ -80,7 +82,12 @@ fn Simulation.send_all(edit self) {
     if not is_ready { return }
 
     passage = @route.passage(packet.size)
-    if wire.decode(packet)?.kind == :probe { @note(:probe_sent(packet.size, passage)) }
+    if wire.decode(packet)?.kind == :probe {
+      @note(:probe_sent(packet.size, passage))
+    } else {
+      @data_count += 1
+    }
+
     match passage {
       :fits => @transmit(:packet(packet))
       :refused(limit) => @transmit(:complaint(packet.first_items(quote_size), limit))

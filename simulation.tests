@@ -285,3 +285,10 @@ test "whatever came before, data moves and the size is found at a pace that suit
   simulation.run(10m + span)
   expect simulation.sender.size() == capacity
 }
+
+test "data isn't sent twice on a path that's slower than the timeout" {
+  var simulation = Simulation.new(slow(1400, 1200ms), 1)
+  simulation.run(3m)
+  expect simulation.carries(200_000, 1m)
+  expect simulation.data_count == 146
+}
