@@ -292,3 +292,23 @@ test "data isn't sent twice on a path that's slower than the timeout" {
   expect simulation.carries(200_000, 1m)
   expect simulation.data_count == 146
 }
+
+type MessageSize = u16 where it > 0
+
+test "once a message has crossed a route, whatever its round trip, the next is sent only once" (
+  phases: Phases,
+  tenths: Tenths,
+  sizes: (MessageSize, MessageSize),
+  seed: Int,
+) {
+  var simulation = at_ceiling(1s, seed)
+  _ = simulation.endure(phases, 1s)
+  simulation.route = slow(1472, tenths * 100ms)
+  simulation.run(5m)
+  simulation.output.clear()
+  expect simulation.carries(sizes.0, 3m)
+
+  expected =
+    simulation.data_count + Int(sizes.1).ceil_div(simulation.sender.size() - wire.header_size)
+  expect simulation.carries(sizes.1, 3m) and simulation.data_count == expected
+}
