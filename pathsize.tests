@@ -1,13 +1,11 @@
 import bytes
 
 // The estimate of one value has some overhead, so this is how much one more adds to a long list.
-fn size_in_list<T: Owned + Copy>(value: T) -> Int? {
-  (try bytes.memory_size(List.filled(10_000, value))) / 10_000
+test "a finder takes no more than 64 bytes" {
+  expect (try bytes.memory_size(List.filled(10_000, Finder.new()))) / 10_000 <= 64
 }
 
-test "a finder takes no more than 64 bytes" { expect try size_in_list(Finder.new()) <= 64 }
-
-// A built program packs a Sender tighter than this estimate does. test/memory.stet measures that.
+// The estimate grows with proof-only fields. test/memory.stet measures a built program's Sender.
 test "a destination's record is small, and is again after it has carried data" {
   var sender = Sender.new(1), receiver = Receiver.new(1), packet = List<u8>(), output = List<u8>()
   sender.write(List.filled(1_000_000, u8(7)))
@@ -17,5 +15,5 @@ test "a destination's record is small, and is again after it has carried data" {
 
   expect output.size == 1_000_000
   expect bytes.memory_size(sender) == bytes.memory_size(Sender.new(1))
-  expect try size_in_list(sender) <= 256
+  expect bytes.memory_size(sender) is some(size) and size <= 256
 }

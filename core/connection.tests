@@ -56,12 +56,12 @@ test "after any abuse, a network that behaves gets the whole stream across" (ste
     expect connection.written.starts_with(connection.output)
   }
 
-  // Each timeout that follows confirms at least one more byte.
+  // Each wait that follows confirms at least one more byte.
   while connection.sender.queued() > 0 {
     queued = connection.sender.queued()
     first_packet = connection.packets.size
     first_ack = connection.acks.size
-    now += 1s
+    now += connection.sender.wait()
     while connection.sender.deadline() <= now { connection.poll(now) }
     for at in first_packet..connection.packets.size { connection.deliver_packet(at) }
     for at in first_ack..connection.acks.size { connection.deliver_ack(at, now) }

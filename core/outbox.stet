@@ -2,6 +2,9 @@
 //
 // A piece is cut only when it's about to be sent. If it's lost, its bytes go back in the queue and
 // join their neighbors, so they're recut to whatever size is right by then.
+//
+// The first piece to be given up since any was acknowledged is kept, to be timed. If the path has
+// only slowed, its acknowledgment is the first that will come.
 
 must only panic explicitly
 
@@ -13,15 +16,16 @@ pub data Piece { number: u32, offset: Size, size: PayloadSize }
 pub type Outcome = arrived(PayloadSize) | lost(PayloadSize)
 
 type Span { start: Size, end: Size }
-type Fate = flying | arrived | refused
-type Flight { piece: Piece, due: MonotonicTime, fate: Fate = :flying }
+type Fate = flying | arrived | refused | given_up
+type Flight { piece: Piece, sent: MonotonicTime, fate: Fate = :flying }
 
 pub type Outbox {
   pub readonly buffer: Buffer = Buffer.new(),
   // The bytes from here on have never been sent.
   pub readonly sent_to: Size = 0,
   resend: Deque<Span> = Deque(),
-  // These are in the order they were sent, and their numbers run up to `next_number`.
+  // These are in the order they were sent, and their numbers run up to `next_number`. The one
+  // that's `given_up` stays in front of them, where it adds nothing to an idle record.
   flights: Deque<Flight> = Deque(),
   pub readonly next_number: u32 = 0,
   // Every piece that has been acknowledged.
@@ -59,9 +63,9 @@ pub fn Outbox.new() -> Outbox { Outbox {} }
 
 pub fn Outbox.write(edit self, bytes: [u8]) { @buffer.write(bytes) }
 
-// Cuts the next piece, of at most `room` bytes, which will count as lost at `due`. New bytes are
-// held back while `window` or more are unconfirmed.
-pub fn Outbox.cut(edit self, room: PayloadSize, window: Size, due: MonotonicTime) -> Piece? {
+// Cuts the next piece, of at most `room` bytes, to be sent at `now`. New bytes are held back while
+// `window` or more are unconfirmed.
+pub fn Outbox.cut(edit self, room: PayloadSize, window: Size, now: MonotonicTime) -> Piece? {
   claim if result is some(piece) {
     piece.size <= room and @buffer.start <= piece.offset <= @buffer.end - piece.size
   } else {
@@ -93,13 +97,23 @@ pub fn Outbox.cut(edit self, room: PayloadSize, window: Size, due: MonotonicTime
   }
 
   piece = Piece { number: @next_number, offset: span.start, size: span.end - span.start }
-  @flights.push_back(Flight { piece, due })
+  @flights.push_back(Flight { piece, sent: now })
   @next_number = @next_number +% 1
   piece
 }
 
 fn Outbox.can_send_new(self, window: Size) -> Bool {
   @sent_to < @buffer.end and @sent_to - @buffer.start < window
+}
+
+// Returns when the piece that an acknowledgment names was sent, if it's in flight or is the one
+// that's `given_up`. Either way that one is then forgotten, so it's never timed twice, or after a
+// later piece.
+pub fn Outbox.take_send_time(edit self, number: u32, size: Int) -> MonotonicTime? {
+  Flight { piece, sent, .. } = @flights[@find_flying(number) else try @find_given_up()]
+  if piece.number != number or piece.size != size { return none }
+  if @find_given_up() is not none { @flights.pop_front() }
+  sent
 }
 
 // Records that a piece arrived, if it's in flight.
@@ -134,22 +148,24 @@ pub fn Outbox.recall(edit self, number: u32) {
   requeue(edit @resend, @flights[at].piece)
 }
 
-// Returns what became of the oldest piece, if that's known or it's overdue. A lost piece goes back
-// in the queue. Recalled pieces aren't reported.
-pub fn Outbox.next_outcome(edit self, now: MonotonicTime) -> Outcome? {
-  while @flights.first() is some(oldest) and (oldest.fate is not :flying or oldest.due <= now) {
-    Flight { piece, fate, .. } = try @flights.pop_front()
+// Returns what became of the oldest piece, if that's known or it has been out for `wait`. A lost
+// piece goes back in the queue. Recalled pieces aren't reported.
+pub fn Outbox.next_outcome(edit self, now: MonotonicTime, wait: Duration) -> Outcome? {
+  while @flights.get(@oldest()) is some(oldest)
+      and (oldest.fate is not :flying or oldest.sent + wait <= now) {
+    Flight { piece, sent, fate } = @flights.remove(@oldest())
     match fate {
       :arrived => return :arrived(piece.size)
-      :refused => {}
+      :refused | :given_up => {}
       :flying => {
         requeue(edit @resend, piece)
+        keep_given_up(edit @flights, Flight { piece, sent, fate: :given_up }, @buffer.start)
         return :lost(piece.size)
       }
     }
   }
 
-  if @flights.is_empty() and @buffer.start == @buffer.end {
+  if @oldest() == @flights.size and @buffer.start == @buffer.end {
     // An idle destination holds no memory.
     @flights = Deque()
     @resend = Deque()
@@ -159,10 +175,17 @@ pub fn Outbox.next_outcome(edit self, now: MonotonicTime) -> Outcome? {
 }
 
 // Returns when `next_outcome` or `cut` will next have something to do.
-pub fn Outbox.deadline(self, window: Size) -> MonotonicTime {
+pub fn Outbox.deadline(self, window: Size, wait: Duration) -> MonotonicTime {
   if not @resend.is_empty() or @can_send_new(window) { return MonotonicTime.distant_past() }
-  oldest = @flights.first() else return MonotonicTime.distant_future()
-  if oldest.fate is :flying { oldest.due } else { MonotonicTime.distant_past() }
+  oldest = @flights.get(@oldest()) else return MonotonicTime.distant_future()
+  if oldest.fate is :flying { oldest.sent + wait } else { MonotonicTime.distant_past() }
+}
+
+// Returns the position of the oldest piece that hasn't had its outcome.
+fn Outbox.oldest(self) -> Size { Int(@find_given_up() is not none) }
+
+fn Outbox.find_given_up(self) -> Size? {
+  if @flights.first()?.fate == :given_up { 0 } else { none }
 }
 
 fn Outbox.find_flying(self, number: u32) -> Size? {
@@ -185,6 +208,16 @@ fn cut_lost(edit resend: Deque<Span>, confirmed: Size, room: PayloadSize) -> Spa
   none
 }
 
+// Keeps a piece to be timed, unless there's an earlier one. That gives way once its bytes have been
+// confirmed by way of other packets, since it was then probably lost.
+fn keep_given_up(edit flights: Deque<Flight>, flight: Flight, confirmed: Size) {
+  if edit flights.first() is some(first) and first.fate is :given_up {
+    if first.piece.offset < confirmed { first = flight }
+  } else {
+    flights.push_front(flight)
+  }
+}
+
 fn requeue(edit resend: Deque<Span>, piece: Piece) {
   proved require piece.offset + piece.size <= 1 << 56
 
@@ -197,7 +230,7 @@ fn requeue(edit resend: Deque<Span>, piece: Piece) {
   resend.push_back(Span { start, end: piece.offset + piece.size })
 }
 
-// Whether a piece is among those that have been cut, and haven't yet had their outcomes.
+// Whether a piece has been cut, and either hasn't had its outcome or is being kept to be timed.
 pub spec fn Outbox.remembers(self, piece: Piece) -> Bool {
   any flight in @flights.items() { flight.piece == piece }
 }
@@ -211,10 +244,12 @@ pub spec fn Outbox.owes(self, at: Int) -> Bool {
 
 // Whether nothing is waiting to be resent, the window has no room for any new bytes that there are,
 // and the oldest piece in flight isn't overdue.
-pub spec fn Outbox.has_nothing_due(self, now: MonotonicTime, window: Size) -> Bool {
+pub spec fn Outbox.has_nothing_due(self, now: MonotonicTime, window: Size, wait: Duration) -> Bool {
   @resend.is_empty()
     and (@sent_to == @buffer.end or @sent_to - @buffer.start >= window)
-    and if @flights.first() is some(oldest) { oldest.fate is :flying and oldest.due > now }
+    and if @flights.get(@oldest()) is some(oldest) {
+      oldest.fate is :flying and oldest.sent + wait > now
+    }
 }
 
 // Whether the byte at this offset has been confirmed or acknowledged, and so won't be sent again.

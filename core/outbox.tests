@@ -9,13 +9,13 @@ fn holding(size: Int) -> Outbox {
 // Cuts all that can be sent, and returns each piece's offset and size. They're due after a second.
 fn Outbox.cut_all(edit self, room: PayloadSize, window: Size = 1000) -> List<(Int, Int)> {
   var cuts = List<(Int, Int)>()
-  while @cut(room, window, start + 1s) is some(piece) { cuts.push((piece.offset, piece.size)) }
+  while @cut(room, window, start) is some(piece) { cuts.push((piece.offset, piece.size)) }
   cuts
 }
 
 fn Outbox.outcomes(edit self, elapsed: Duration) -> List<Outcome> {
   var outcomes = List<Outcome>()
-  while @next_outcome(start + elapsed) is some(outcome) { outcomes.push(outcome) }
+  while @next_outcome(start + elapsed, 1s) is some(outcome) { outcomes.push(outcome) }
   outcomes
 }
 
@@ -23,7 +23,7 @@ test "lost neighbors are joined and recut, around a piece that arrived" {
   var outbox = holding(40)
   expect outbox.cut_all(10) == [(0, 10), (10, 10), (20, 10), (30, 10)]
   outbox.acknowledge(2)
-  expect outbox.outcomes(999ms) == [] and outbox.deadline(1000) == start + 1s
+  expect outbox.outcomes(999ms) == [] and outbox.deadline(1000, 1s) == start + 1s
   expect outbox.outcomes(1s) == [:lost(10), :lost(10), :arrived(10), :lost(10)]
   expect outbox.cut_all(7) == [(0, 7), (7, 7), (14, 6), (30, 7), (37, 3)]
   _ = outbox.outcomes(1s)

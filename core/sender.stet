@@ -54,6 +54,9 @@ pub fn Sender.size(self) -> PacketSize { @finder.size() }
 
 pub fn Sender.status(self) -> Status { @finder.status() }
 
+// Returns how long it waits for a packet's acknowledgment before counting it as lost.
+pub fn Sender.wait(self) -> Duration { @finder.wait(@timing) }
+
 // Returns how many of the bytes that were written the receiver hasn't yet confirmed.
 pub fn Sender.queued(self) -> Size { @outbox.buffer.end - @outbox.buffer.start }
 
@@ -66,7 +69,9 @@ pub fn Sender.write(edit self, bytes: [u8]) {
 
 // Returns when to call `poll` next, unless something arrives or is written first. It may be in the
 // past.
-pub fn Sender.deadline(self) -> MonotonicTime { min(@finder.deadline(), @outbox.deadline(@window)) }
+pub fn Sender.deadline(self) -> MonotonicTime {
+  min(@finder.deadline(), @outbox.deadline(@window, @wait()))
+}
 
 // Replaces `packet` with the next one to send, or returns false if there's none for now. Call it
 // until it does.
@@ -87,7 +92,7 @@ pub fn Sender.poll(edit self, now: MonotonicTime, edit packet: List<u8>) -> Bool
   }
 
   // It stops only when there's no data to send.
-  claim result or @outbox.has_nothing_due(now, @window)
+  claim result or @outbox.has_nothing_due(now, @window, @wait())
 
   // The working size falls only when at least the third probe of that size in a row is lost.
   claim @finder.strikes() <= (old @finder).strikes() + Int((old @finder).is_overdue(now))
@@ -95,7 +100,7 @@ pub fn Sender.poll(edit self, now: MonotonicTime, edit packet: List<u8>) -> Bool
     (old @finder).is_overdue(now) and (old @finder).strikes() >= 2
   }
 
-  while @outbox.next_outcome(now) is some(outcome) {
+  while @outbox.next_outcome(now, @wait()) is some(outcome) {
     invariant if @finder.is_overdue(now) { (old @finder).is_overdue(now) }
     invariant @finder.strikes() <= (old @finder).strikes() and @size() == (old self).size()
 
@@ -113,7 +118,7 @@ pub fn Sender.poll(edit self, now: MonotonicTime, edit packet: List<u8>) -> Bool
     return true
   }
 
-  piece = @outbox.cut(@size() - header_size, @window, now + @timing.timeout) else return false
+  piece = @outbox.cut(@size() - header_size, @window, now) else return false
   packet.extend(piece_header(@token, piece).encode())
   packet.extend(@outbox.buffer.slice(piece.offset, piece.offset + piece.size))
   @sent = proof_only(@sent + [piece_header(@token, piece)])
@@ -150,6 +155,10 @@ pub fn Sender.receive(edit self, packet: [u8], now: MonotonicTime) {
       _ = @finder.probe_arrived(Probe { number: header.number, size }, now, @timing)
     }
     :payload_ack => if header.offset <= @outbox.sent_to {
+      if @outbox.take_send_time(header.number, Int(header.size) - header_size) is some(sent) {
+        @finder.time_packet(header.size, sent, now, @timing)
+      }
+
       @outbox.acknowledge(header.number)
       @outbox.confirm(header.offset)
     }

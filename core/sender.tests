@@ -159,3 +159,50 @@ test "whatever the options, a new sender sends data at once" (options: Options) 
   sender.write(stream(1))
   expect sender.deliver(sender.flush()) == stream(1)
 }
+
+test "a late acknowledgment of data lengthens the wait, once, even for what's in flight" {
+  var sender = at_ceiling()
+  sender.write(stream(2000))
+  first = sender.flush()
+  expect sizes_of(sender.flush(1s)) == [1472, 574]
+  for elapsed in [1200ms, 3s] {
+    _ = sender.deliver(first[..1], elapsed)
+    expect sender.wait() == 3s and sender.flush(elapsed) == []
+    expect sender.deadline() == start + 4s
+  }
+}
+
+test "an acknowledgment with the wrong token, number or size doesn't change the wait" {
+  var sender = Sender.new(token)
+  sender.write(stream(100))
+  _ = sender.flush()
+  elapsed = each(900ms, 1400ms)
+  _ = sender.flush(elapsed)
+  ack = each(
+    Header { kind: :probe_ack, size: 1472, number: 1, token },
+    Header { kind: :payload_ack, size: 123, number: 0, token },
+  )
+
+  forged = each(
+    Header { ..ack, token: token + 1 },
+    Header { ..ack, number: 999_999 },
+    Header { ..ack, size: ack.size - 1 },
+  )
+
+  var fooled = copy sender
+  fooled.receive(forged.encode(), start + elapsed)
+  sender.receive(ack.encode(), start + elapsed)
+  expect fooled.wait() == 1s and sender.wait() > 1s
+}
+
+test "a piece that really was lost doesn't keep later ones from being timed" {
+  var sender = at_ceiling()
+  sender.write(stream(2000))
+  _ = sender.flush()
+  second = sender.flush(1s)
+  third = sender.flush(2s)
+  _ = sender.deliver(second[..1], 2200ms)
+  _ = sender.flush(3s)
+  _ = sender.deliver(third[1..], 3200ms)
+  expect sender.wait() == 3s
+}
