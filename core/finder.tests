@@ -1,7 +1,11 @@
 import random
 
-// A finder and its clock, on a path that answers at once.
-type Rig { finder: Finder = Finder.new(), now: MonotonicTime = MonotonicTime.distant_past() }
+// A finder, its clock, and the answers that a slow path has yet to deliver.
+type Rig {
+  finder: Finder = Finder.new(),
+  now: MonotonicTime = MonotonicTime.distant_past(),
+  answers: Deque<(MonotonicTime, Probe)> = Deque(),
+}
 
 fn Rig.answer(edit self, probe: Probe) -> Bool { @finder.probe_arrived(probe, @now, Timing {}) }
 
@@ -410,17 +414,17 @@ test "a timeout or a search interval of zero is refused" (timing: Timing) {
 // probed.
 fn Rig.run_slowly(edit self, span: Duration, path_size: Int, round_trip: Duration) -> List<Int> {
   end = @now + span
-  var probed = List<Int>(), answers = Deque<(MonotonicTime, Probe)>()
+  var probed = List<Int>()
   loop {
-    if answers.first() is some((time, probe)) and time < min(@finder.deadline(), end) {
+    if @answers.first() is some((time, probe)) and time < min(@finder.deadline(), end) {
       @now = time
       _ = @answer(probe)
-      _ = answers.pop_front()
+      _ = @answers.pop_front()
     } else if @finder.deadline() < end {
       @now = max(@now, @finder.deadline())
       probe = @finder.poll(@now) else continue
       probed.push(probe.size)
-      if probe.size <= path_size { answers.push_back((@now + round_trip, probe)) }
+      if probe.size <= path_size { @answers.push_back((@now + round_trip, probe)) }
     } else {
       @now = end
       return probed
@@ -491,4 +495,33 @@ test "witnesses that were only late aren't background loss" {
   var rig = settled_at(1472)
   rig.lose_data(3, 1472)
   expect rig.run_slowly(10m, 1300, 20s).count(size => size == 1472) == min_misses
+}
+
+type RoundTripSeconds = Int where 1 <= it < 64
+type GapSeconds = Int where 1 <= it <= 60
+
+// A protocol with its own timers may report that data arrived, and never have it timed.
+test "a slow path's size is found, however often data is reported as arrived" (
+  seconds: RoundTripSeconds,
+  gap: GapSeconds,
+  path_size: PathSize,
+) {
+  var rig = Rig {}
+  round_trip = seconds * 1s
+  while rig.now < MonotonicTime.distant_past() + 5m + round_trip * 60 {
+    _ = rig.run_slowly(gap * 1s, path_size, round_trip)
+    rig.finder.data_arrived(100)
+  }
+
+  expect rig.finder.size() == path_size
+}
+
+test "occasional data doesn't keep a slow path's size from being found" {
+  var rig = Rig {}
+  for _ in 0..120 {
+    _ = rig.run_slowly(10s, 1400, 20s)
+    rig.finder.data_arrived(1200)
+  }
+
+  expect rig.finder.size() == 1400
 }
