@@ -309,11 +309,13 @@ fn Finder.end_outage(edit self) {
 
 // Whether to remember a probe that's being given up, in place of the one before. The older would be
 // answered first, but a smaller one is likelier to fit. In an outage the older may well be lost, so
-// each witness has a turn, which lasts for its pause.
+// each witness has a turn, which lasts for its pause. But if data has arrived since the older was
+// given up, the path was working, and that one is kept for as long as an answer could take.
 fn Finder.should_remember(self, probe: Probe, now: MonotonicTime, timing: Timing) -> Bool {
   earlier = @given_up_size else return true
+  is_from_this_outage = @lost_witnesses >= patience and @given_up_age <= @lost_witnesses
   probe.size < earlier
-    or @lost_witnesses >= patience
+    or is_from_this_outage
     or now - @given_up_sent >= timing.timeout * max_stretch
 }
 
