@@ -312,3 +312,98 @@ test "once a message has crossed a route, whatever its round trip, the next is s
     simulation.data_count + Int(sizes.1).ceil_div(simulation.sender.size() - wire.header_size)
   expect simulation.carries(sizes.1, 3m) and simulation.data_count == expected
 }
+
+test "once a slow path is fast again, a shrink is noticed as quickly as ever" {
+  var simulation = Simulation.new(slow(1472, 20s), 1)
+  simulation.run(1h)
+  expect simulation.sender.size() == 1472 and simulation.sender.wait() == 40s
+  simulation.route = tunneled(1472)
+  expect simulation.carries(2_000_000, 1m)
+  simulation.route = tunneled(1300)
+  expect simulation.carries(100_000, 10s)
+}
+
+test "an outage doesn't leave a fast path with a long wait" {
+  var simulation = at_ceiling()
+  simulation.route.loss = 1.0
+  simulation.sender.write(stream(100_000))
+  simulation.run(100s)
+  simulation.route.loss = 0.0
+  simulation.run(10s)
+  expect simulation.output.take() == stream(100_000)
+  simulation.route = tunneled(1300)
+  expect simulation.carries(100_000, 10s)
+}
+
+type FastTenths = Int where 1 <= it <= 5
+
+test "whatever came before, a fast path's wait comes back to the timeout, and loss leaves it there" (
+  phases: Phases,
+  tenths: FastTenths,
+  later: Phases,
+  seed: Int,
+) {
+  var simulation = at_ceiling(1s, seed)
+  _ = simulation.endure(phases, 1s)
+  simulation.route = slow(1472, tenths * 100ms)
+  simulation.run(5m)
+  simulation.sender.write(stream(20_000))
+  simulation.run(1m)
+  expect simulation.sender.wait() == 1s
+
+  for phase in later {
+    _ = simulation.endure([Phase { ..phase, round_trip: tenths }], 1s)
+    expect simulation.sender.wait() == 1s
+  }
+}
+
+// Gives the sender an acknowledgment of our own, under the token that a seed of 1 leads to.
+fn Simulation.inject(edit self, kind: wire.Kind, size: u16, number: u32) {
+  var rng = random.new(1)
+  @sender.receive(wire.Header { kind, size, number, token: rng.next() }.encode(), @now())
+}
+
+test "an injected acknowledgment of the awaited probe is believed" {
+  var simulation = Simulation.new(tunneled(1300), 1)
+  simulation.run(1ms)
+  simulation.inject(:probe_ack, 1472, 1)
+  expect simulation.sender.size() == 1472
+}
+
+test "copies of an old acknowledgment don't undo a fallback" {
+  var simulation = at_ceiling()
+  simulation.route = tunneled(1300)
+  expect simulation.carries(100_000, 30s)
+  expect simulation.sender.size() == 1300 and simulation.sender.status() == :settled
+  for _ in 0..20 {
+    simulation.inject(:probe_ack, 1472, 1)
+    expect simulation.sender.size() == 1300 and simulation.sender.wait() == 1s
+  }
+
+  simulation.run(1m)
+  expect simulation.sender.size() == 1300
+}
+
+// Returns the packets that the sender would send if it were polled now.
+fn Simulation.ready(self) -> List<List<u8>> {
+  var sender = copy @sender, packets = List<List<u8>>(), packet = List<u8>()
+  while sender.poll(@now(), edit packet) { packets.push(packet) }
+  packets
+}
+
+test "acknowledgments of packets that were never sent don't change what's sent, or when" {
+  var plain = at_ceiling(), fooled = at_ceiling()
+  fooled.inject(:probe_ack, 1472, 999_999)
+  fooled.inject(:payload_ack, 1472, 999_999)
+  plain.route = tunneled(1300)
+  fooled.route = tunneled(1300)
+  plain.sender.write(stream(100_000))
+  fooled.sender.write(stream(100_000))
+  while plain.elapsed < 2m {
+    expect fooled.ready() == plain.ready() and fooled.data_count == plain.data_count
+    plain.run(20ms)
+    fooled.run(20ms)
+  }
+
+  expect fooled.log == plain.log and fooled.output == stream(100_000)
+}
