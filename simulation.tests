@@ -407,3 +407,30 @@ test "acknowledgments of packets that were never sent don't change what's sent, 
 
   expect fooled.log == plain.log and fooled.output == stream(100_000)
 }
+
+test "a spell on a slow route isn't taken for loss, which would hold up the next fallback" {
+  var simulation = at_ceiling()
+  simulation.route = slow(1472, 18100ms)
+  expect simulation.carries(1, 46s)
+  simulation.route = slow(1200, 1200ms)
+  expect simulation.carries(5000, 480s)
+}
+
+// Shrinks the route, and returns how many probes are swallowed before the size falls.
+fn Simulation.misses_before_fallback(edit self) -> Int? {
+  @route = tunneled(1300)
+  @log.clear()
+  expect @carries(100_000, 5m)
+  fall = try @log.find_where(entry => entry.event is :size_changed(_))
+  @log[..fall].count(entry => entry.event is :probe_sent(_, :vanishes))
+}
+
+test "a route that was slow but lost nothing makes a later fallback take no more probes" (
+  tenths: Tenths,
+  size: MessageSize,
+) {
+  var steady = at_ceiling(), slowed = at_ceiling()
+  slowed.route = slow(1472, tenths * 100ms)
+  expect steady.carries(size, 5m) and slowed.carries(size, 5m)
+  expect try slowed.misses_before_fallback() <= try steady.misses_before_fallback()
+}
