@@ -193,8 +193,9 @@ pub fn Finder.time_packet(
 
   old_wait = @wait(timing)
   if now - sent >= old_wait {
-    // The wait was too short, so the missing witnesses were neither loss nor an outage.
+    // The wait was too short, so the missing witnesses and data were neither loss nor an outage.
     @loss.take_back_losses(min(@lost_witnesses, patience))
+    @forget_losses()
     @end_outage()
   }
 
