@@ -13,15 +13,16 @@ const max_round_trips = 16
 // A wait, as a number of timeouts.
 pub type Stretch = u8 where 1 <= it <= max_stretch
 
-// Returns the wait after one more round trip. Within the bounds that this sets, it shrinks by one
-// timeout. An acknowledgment that no wait would have been long enough for is taken to be a stray.
+// Returns the wait after one more round trip. It grows at once, and shrinks at least halfway to
+// what that needs. An acknowledgment that no wait would have been long enough for is taken to be a
+// stray.
 pub fn adjust(stretch: Stretch, round_trip: Duration, timeout: Duration) -> Stretch {
   require timeout > 0s
 
   if round_trip >= timeout * max_stretch { return stretch }
   shortest = covering(round_trip * min_round_trips, timeout)
   if shortest >= stretch { return shortest }
-  min(stretch - 1, covering(round_trip * max_round_trips, timeout))
+  min((stretch + shortest) / 2, covering(round_trip * max_round_trips, timeout))
 }
 
 // Returns the shortest wait that lasts for `span`, or else the longest that there is.
