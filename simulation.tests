@@ -1,3 +1,5 @@
+import ./core/loss { max_misses }
+import ./core/wait { max_stretch }
 import ./pathsize { SizeRange, Timing }
 import ./route { Complaints, Hop, Tunnel }
 
@@ -263,6 +265,14 @@ fn Simulation.endure(edit self, phases: Phases, timeout: Duration) -> List<u8> {
   written
 }
 
+// After loss, it can take `max_misses` lost packets to bring a check. If none of them fits, nothing
+// is timed, so each takes as long as it would have on the slowest route so far.
+fn time_to_doubt(phases: Phases, timeout: Duration) -> Duration {
+  if phases.all(phase => phase.loss == 0) { return 0s }
+  slowest = phases.map(phase => phase.round_trip).max() else 0
+  timeout * min(2 * slowest / 10, max_stretch) * max_misses
+}
+
 test "whatever came before, data moves and the size is found at a pace that suits the round trip" (
   phases: Phases,
   capacity: UsableCapacity,
@@ -280,7 +290,7 @@ test "whatever came before, data moves and the size is found at a pace that suit
   // An outage's pause and the waits from earlier routes have to run out. Then, after heavy loss, it
   // takes up to 32 misses to rule a size out, each with a wait and a witness.
   span = timeout * 300 + round_trip * 150
-  simulation.run(span)
+  simulation.run(span + time_to_doubt(phases, timeout))
   expect simulation.output == written + stream(5000)
   simulation.run(10m + span)
   expect simulation.sender.size() == capacity
