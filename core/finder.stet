@@ -77,15 +77,18 @@ pub type Finder {
       @awaited() == probe and @deadline() == (old self).deadline()
     }
   }
+  // Only an acknowledgment changes the wait, so no loss or outage can.
+  claim every pub method except [probe_arrived, time_packet] { @stretch == old @stretch }
   // Only `poll` sends a probe, or counts one as lost.
   claim every pub method except [poll] {
     (@awaited() is none or @awaited() == (old self).awaited())
+      and (@given_up() is none or @given_up() == (old self).given_up())
       and @strikes() <= (old self).strikes()
   }
 
 pub fn Finder.new(range: SizeRange = SizeRange {}) -> Finder {
   claim result.size() == range.floor and result.awaited() is none and result.strikes() == 0
-  claim result.search.floor is :untried
+  claim result.search.floor is :untried and result.given_up() is none
 
   Finder { search: Search.new(range) }
 }
@@ -129,6 +132,10 @@ pub fn Finder.poll(edit self, now: MonotonicTime, timing: Timing = Timing {}) ->
     @awaited() == probe and probe.size <= @search.range.ceiling
   } else {
     @awaited() is none or @awaited() == (old self).awaited()
+  }
+
+  claim if @given_up() is some(probe) {
+    (old self).given_up() == probe or (old self).awaited() == probe
   }
 
   // The working size falls only when at least the third probe of that size in a row is lost.

@@ -24,12 +24,14 @@ pub type Sender {
   sent: ProofOnly<List<Header>> = proof_only([]),
 }
   claim if @finder.awaited() is some(probe) { @sent.has(probe_header(@token, probe)) }
+  claim if @finder.given_up() is some(probe) { @sent.has(probe_header(@token, probe)) }
   claim every piece: Piece {
     if @outbox.remembers(piece) { @sent.has(piece_header(@token, piece)) }
   }
   claim every pub method except [poll] { @sent == old @sent }
   claim every pub method except [write] { @written() == (old self).written() }
   claim every pub method except [receive] { @size() <= (old self).size() }
+  claim every pub method except [receive] { @wait() == (old self).wait() }
   claim every pub method except [poll, receive_complaint] { @size() >= (old self).size() }
   claim every pub method except [poll] { @finder.strikes() <= (old @finder).strikes() }
   // Only an acknowledgment makes the sender let go of a byte.
@@ -135,6 +137,13 @@ pub fn Sender.receive(edit self, packet: [u8], now: MonotonicTime) {
       and @sent.has(Header { ..ack, kind: :probe, offset: 0 })
   }
 
+  // The wait changes only for the acknowledgment of a packet that was sent.
+  claim if @wait() != (old self).wait() {
+    wire.decode(packet) is some(ack)
+      and ack.token == @token
+      and any header in @sent { is_answer(ack, header) }
+  }
+
   // It lets go of the bytes that are confirmed, and of the piece that's named, and of no others.
   claim if wire.decode(packet) is some(ack) and @is_data_ack(ack) {
     @outbox.buffer.start == max(old @outbox.buffer.start, ack.offset) and every at: Int {
@@ -209,6 +218,13 @@ fn piece_header(token: u64, piece: Piece) -> Header {
 
 // Every byte that has been written.
 internal spec fn Sender.written(self) -> [u8] { @outbox.buffer.written }
+
+// Whether `ack` acknowledges the packet that had this header.
+spec fn is_answer(ack: Header, header: Header) -> Bool {
+  ack.number == header.number
+    and ack.size == header.size
+    and (ack.kind, header.kind) is (:probe_ack, :probe) | (:payload_ack, :payload)
+}
 
 // Whether a header acknowledges data under this sender's token, and confirms only what was sent.
 spec fn Sender.is_data_ack(self, header: Header) -> Bool {
