@@ -119,7 +119,11 @@ internal fn Finder.given_up(self) -> Probe? {
 }
 
 // Returns how long to wait for a packet's acknowledgment before counting it as lost.
-pub fn Finder.wait(self, timing: Timing = Timing {}) -> Duration { timing.timeout * Int(@stretch) }
+pub fn Finder.wait(self, timing: Timing = Timing {}) -> Duration {
+  claim timing.timeout <= result <= timing.timeout * 64
+
+  timing.timeout * Int(@stretch)
+}
 
 // Returns when to call `poll` next, unless something arrives first. It may be in the past.
 pub fn Finder.deadline(self) -> MonotonicTime {
@@ -197,6 +201,12 @@ pub fn Finder.time_packet(
   timing: Timing,
 ) {
   claim identical(@search, old @search) and @awaited() == (old self).awaited()
+
+  // The next packet that takes as long is waited for.
+  claim if now - sent < timing.timeout * 64 { @wait(timing) > now - sent }
+
+  // A fast packet halves the wait, or leaves it at the timeout.
+  claim if (now - sent) * 2 < timing.timeout { @stretch <= (old @stretch + 1) / 2 }
 
   old_wait = @wait(timing)
   if now - sent >= old_wait {
