@@ -247,7 +247,7 @@ pub spec fn Outbox.owes(self, at: Int) -> Bool {
 pub spec fn Outbox.has_nothing_due(self, now: MonotonicTime, window: Size, wait: Duration) -> Bool {
   @resend.is_empty()
     and (@sent_to == @buffer.end or @sent_to - @buffer.start >= window)
-    and if @flights.get(@oldest()) is some(oldest) {
+    and if @flights.items().first_where(flight => flight.fate is not :given_up) is some(oldest) {
       oldest.fate is :flying and oldest.sent + wait > now
     }
 }
