@@ -15,6 +15,14 @@ None.
 7. Finding the size takes few probes, and a small record for each destination. A Finder takes at most
    64 bytes, and no heap.
 8. An acknowledgment of a packet that was never sent, or with the wrong token, never changes the wait.
+9. In a table, a destination's size rises only after a probe of that size, handed out for it since it was
+   last added, is acknowledged. One lost or held-back probe never lowers it.
+10. A table never exceeds its capacity or its budget.
+11. Nothing that I report about one destination changes another's size, status or wait.
+12. An acknowledgment of a probe, or a complaint about one, counts only for the destination that it was
+    handed out for, and only until that's dropped or removed. Otherwise it doesn't even change the wait.
+13. No call scans a table, and one of a million 16-byte keys takes at most 256 bytes for each, however
+    many have come and gone.
 
 ## Other rules
 - The floor, which the caller names, is used until a probe is acknowledged. The working size also falls
@@ -60,3 +68,18 @@ None.
 - Bytes whose acknowledgment was lost may cross the wire twice. The receiver passes them on once.
 - A receiver spends at most 1 MiB, by default, on pieces that come early, and doesn't acknowledge any
   that it has no room for.
+
+### In a table
+- While the budget has room, each destination gets the same sizes at the same times as a Finder alone.
+- A probe is given up when its wait ends, even if the budget is full. So a size falls back, or a search
+  settles, without waiting for a turn.
+- A destination is due from when it's added, from when its timer ends, or from the report that makes it
+  want a probe. Further reports don't cost it its place, and it keeps that time if it changes lines.
+  Of those that are due at the same time, the one whose time was set first goes first.
+- A run of lost data makes a destination urgent even if a periodic search or a complaint already has its
+  size in doubt. A complaint alone doesn't.
+- A full data packet that arrives confirms the size, as a probe of that size or a larger one does, so the
+  destination is no longer urgent.
+- When both lines are waiting, the one that didn't have the last probe goes first.
+- A destination that's held back from its periodic search stays `settled` until its probe is handed out.
+- Dropping or removing a destination doesn't give its probes back to the budget.
