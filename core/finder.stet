@@ -64,7 +64,9 @@ pub type Finder {
   // Only an acknowledged probe raises the working size.
   claim every pub method except [probe_arrived] { @size() <= (old self).size() }
   // Only an overdue probe or a complaint lowers it.
-  claim every pub method except [poll, probe_refused, data_refused] { @size() >= (old self).size() }
+  claim every pub method except [poll, expire, probe_refused, data_refused] {
+    @size() >= (old self).size()
+  }
   // Losses of one size are never held against another.
   claim every pub method { @size() == (old self).size() or @strikes() == 0 }
   // It takes an arrival to show that the floor gets through.
@@ -72,15 +74,22 @@ pub type Finder {
     if @search.floor is :carried { old @search.floor is :carried }
   }
   // Whatever becomes of data, a probe for a larger size is seen through.
-  claim every pub method except [poll, probe_arrived, time_packet, probe_refused, data_refused] {
+  claim every pub method except [
+    poll,
+    expire,
+    probe_arrived,
+    time_packet,
+    probe_refused,
+    data_refused,
+  ] {
     if (old self).awaited() is some(probe) and probe.size > (old self).size() {
       @awaited() == probe and @deadline() == (old self).deadline()
     }
   }
   // Only an acknowledgment changes the wait, so no loss or outage can.
   claim every pub method except [probe_arrived, time_packet] { @stretch == old @stretch }
-  // Only `poll` sends a probe, or counts one as lost.
-  claim every pub method except [poll] {
+  // Only `poll` sends a probe, and only it and `expire` count one as lost.
+  claim every pub method except [poll, expire] {
     (@awaited() is none or @awaited() == (old self).awaited())
       and (@given_up() is none or @given_up() == (old self).given_up())
       and @strikes() <= (old self).strikes()
@@ -161,6 +170,20 @@ pub fn Finder.poll(edit self, now: MonotonicTime, timing: Timing = Timing {}) ->
   if @given_up_age < u8.max_value() { @given_up_age += 1 } else { @given_up_size = none }
   @due = now + @wait(timing)
   @awaited()
+}
+
+// Gives up on a probe that's overdue, as `poll` does, but doesn't send the next.
+internal fn Finder.expire(edit self, now: MonotonicTime, timing: Timing) {
+  claim if (old self).is_overdue(now) { @awaited() is none } else { identical(self, old self) }
+  claim if @given_up() is some(probe) {
+    (old self).given_up() == probe or (old self).awaited() == probe
+  }
+
+  spec is_strike = (old self).is_overdue(now) and (old self).awaited()?.size == (old self).size()
+  claim @strikes() <= (old self).strikes() + Int(is_strike)
+  claim if @size() < (old self).size() { is_strike and (old self).strikes() >= 2 }
+
+  if @awaited() is not none and now >= @due { @give_up(now, timing) }
 }
 
 // Reports that the far end received all of a probe, and that its acknowledgment came at `now`.
@@ -302,10 +325,13 @@ pub fn Finder.is_plausible(self, size: u16, limit: Int) -> Bool {
   @search.range.floor <= limit < size <= @search.range.ceiling
 }
 
+// Whether the working size is due a check, for any reason.
+internal fn Finder.is_in_doubt(self) -> Bool { @search.is_in_doubt() }
+
 // Whether more data has been lost than luck would explain. Further losses aren't counted until the
 // run is excused or forgotten, so arrivals aren't either, or the path would look cleaner than it
 // is.
-fn Finder.has_lost_run(self) -> Bool {
+internal fn Finder.has_lost_run(self) -> Bool {
   @unexplained_losses >= min_misses and @unexplained_losses >= @loss.misses_needed()
 }
 

@@ -1,0 +1,101 @@
+// What a table keeps for one destination: a Finder, and whether it's urgent.
+//
+// Every Finder numbers its probes from 1, so one Finder's acknowledgment would pass for another's.
+// A table's probes go out under numbers of the table's own, and are translated back here.
+
+must not panic
+
+import ./finder { Finder, Probe, Timing }
+import ./sizes { SizeRange }
+
+pub type Destination {
+  pub readonly finder: Finder,
+  // The table's numbers for the Finder's awaited probe, and for the one that it has given up.
+  awaited_number: u32 = 0,
+  given_up_number: u32 = 0,
+  // Whether lost data has put the working size in doubt, and nothing has settled that yet.
+  pub readonly is_urgent: Bool = false,
+}
+
+pub fn Destination.new(range: SizeRange) -> Destination {
+  Destination { finder: Finder.new(range) }
+}
+
+// Gives up on a probe that's overdue.
+pub fn Destination.expire(edit self, now: MonotonicTime, timing: Timing) {
+  awaited = @finder.awaited() else return
+  @finder.expire(now, timing)
+  if @finder.given_up() == awaited { @given_up_number = @awaited_number }
+  @review_urgency()
+}
+
+// Returns the next probe under this number, if it's time to send it.
+pub fn Destination.poll(edit self, now: MonotonicTime, timing: Timing, number: u32) -> Probe? {
+  @expire(now, timing)
+  probe = try @finder.poll(now, timing)
+  @awaited_number = number
+  Probe { ..probe, number }
+}
+
+pub fn Destination.probe_arrived(
+  edit self,
+  probe: Probe,
+  now: MonotonicTime,
+  timing: Timing,
+) -> Bool {
+  original = @original(probe) else return false
+  is_believed = @finder.probe_arrived(original, now, timing)
+  @review_urgency()
+  is_believed
+}
+
+pub fn Destination.probe_refused(edit self, probe: Probe, limit: Int) -> Bool {
+  original = @original(probe) else return false
+  is_believed = @finder.probe_refused(original, limit)
+  @review_urgency()
+  is_believed
+}
+
+pub fn Destination.time_packet(
+  edit self,
+  size: u16,
+  sent: MonotonicTime,
+  now: MonotonicTime,
+  timing: Timing,
+) {
+  @finder.time_packet(size, sent, now, timing)
+}
+
+pub fn Destination.data_arrived(edit self, size: u16) {
+  @finder.data_arrived(size)
+
+  // A full packet confirms the size, even where the Finder still has a check waiting.
+  if size == @finder.size() { @is_urgent = false }
+}
+
+pub fn Destination.data_lost(edit self, size: u16) {
+  @finder.data_lost(size)
+  if size <= @finder.size() and @finder.has_lost_run() { @is_urgent = true }
+}
+
+pub fn Destination.data_refused(edit self, size: u16, limit: Int) -> Bool {
+  is_believed = @finder.data_refused(size, limit)
+  @review_urgency()
+  is_believed
+}
+
+// Returns the Finder's own version of a probe that was handed out, if it still remembers it.
+fn Destination.original(self, probe: Probe) -> Probe? {
+  if probe.number == @awaited_number and @finder.awaited()?.size == probe.size {
+    @finder.awaited()
+  } else if probe.number == @given_up_number and @finder.given_up()?.size == probe.size {
+    @finder.given_up()
+  } else {
+    none
+  }
+}
+
+// The Finder's doubt ends when the size is confirmed, falls back or is found blocked.
+fn Destination.review_urgency(edit self) {
+  if not @finder.is_in_doubt() { @is_urgent = false }
+}
