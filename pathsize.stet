@@ -3,10 +3,12 @@
 
 pub module
 
+import ./core/budget
 import ./core/finder
 import ./core/receiver
 import ./core/sender
 import ./core/sizes
+import ./core/table
 
 pub type PacketSize = sizes.PacketSize
 pub type SizeRange = sizes.SizeRange
@@ -21,3 +23,10 @@ pub type Finder = finder.Finder
 pub type Probe = finder.Probe
 pub type Status = finder.Status
 pub type Timing = finder.Timing
+
+// The searches of many destinations, each named by a key of the caller's.
+pub type Table<K: Key + Copy + Owned> = table.Table<K>
+pub type TableOptions = table.TableOptions
+pub type Budget = budget.Budget
+pub type Usage<K> = table.Usage<K>
+pub type Outcome = table.Outcome
