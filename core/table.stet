@@ -139,6 +139,40 @@ pub fn Table.probe_refused(
   @report(key, now, (edit destination) => destination.probe_refused(probe, limit))
 }
 
+// The reports about data are a Finder's, and the caller must have checked that it sent the packet.
+// Each takes the time, since it may put the destination in line for a probe.
+pub fn Table.data_arrived(edit self, key: K, size: u16, now: MonotonicTime) -> Outcome {
+  @report(key, now, (edit destination) => {
+    destination.data_arrived(size)
+    true
+  })
+}
+
+pub fn Table.data_lost(edit self, key: K, size: u16, now: MonotonicTime) -> Outcome {
+  @report(key, now, (edit destination) => {
+    destination.data_lost(size)
+    true
+  })
+}
+
+pub fn Table.data_refused(edit self, key: K, size: u16, limit: Int, now: MonotonicTime) -> Outcome {
+  @report(key, now, (edit destination) => destination.data_refused(size, limit))
+}
+
+pub fn Table.time_packet(
+  edit self,
+  key: K,
+  size: u16,
+  sent: MonotonicTime,
+  now: MonotonicTime,
+) -> Outcome {
+  timing = @options.timing
+  @report(key, now, (edit destination) => {
+    destination.time_packet(size, sent, now, timing)
+    true
+  })
+}
+
 fn Table.report(
   edit self,
   key: K,

@@ -171,3 +171,77 @@ test "an empty table has nothing to do, however vast its capacity" {
 test "a capacity that isn't positive is refused" (options: TableOptions) {
   expect options.capacity > 0
 }
+
+fn Rig.lose_ten(edit self, key: Str, size: u16) {
+  for _ in 0..10 { expect @peers.data_lost(key, size, @now) == :accepted }
+}
+
+test "a shrunken path falls back promptly, behind ten thousand new destinations" {
+  set_time_limit(120s)
+  var rig = Rig.new(20_000)
+  rig.add(["Z"], 1472)
+  rig.run(1m)
+  expect rig.is_settled_at("Z", 1472)
+
+  others = List.filled_by(10_000, i => "{i}")
+  for key in others { rig.add([key], 1392) }
+  rig.path_sizes["Z"] = 1300
+  rig.lose_ten("Z", 1472)
+  var waited = 0s
+  while rig.peers.size("Z") == 1472 and waited < 10s {
+    rig.run(10ms)
+    waited += 10ms
+  }
+
+  expect rig.peers.size("Z") == 1200
+  rig.run(4m - waited)
+  expect rig.is_settled_at("Z", 1300) and others.all(key => rig.is_settled_at(key, 1392))
+  for at in 100..rig.sent.size { expect rig.sent[at].time - rig.sent[at - 100].time >= 100ms }
+}
+
+test "urgent destinations don't starve a new one" {
+  var rig = Rig.new(budget: Budget { probes: 1, period: 1s })
+  dying = List.filled_by(10, i => "{i}")
+  for key in dying { rig.add([key], 1472) }
+  rig.run(1m)
+  for key in dying {
+    expect rig.is_settled_at(key, 1472)
+    rig.path_sizes[key] = 0
+    rig.lose_ten(key, 1472)
+  }
+
+  rig.add(["N"], 1472)
+  rig.sent.clear()
+  rig.run(1s)
+  expect rig.sent.map(sent => sent.key).join(" ") == "0 N"
+}
+
+test "a size falls back when its last probe's wait ends, even if the budget is full" {
+  var rig = Rig.new(budget: Budget { probes: 1, period: 20s })
+  rig.add(["A"], 1472)
+  rig.run(1m)
+  rig.path_sizes["A"] = 1300
+  rig.lose_ten("A", 1472)
+  for _ in 0..300 {
+    if rig.peers.size("A") == 1472 { rig.run(1s) }
+  }
+
+  last = try rig.sent.last()
+  expect rig.peers.size("A") == 1200 and last.size == 1472 and rig.now == start + last.time + 1s
+}
+
+test "reports about data reach their own destination, and say so if it's absent" {
+  var rig = Rig.new()
+  rig.add(["A", "B"], 1472)
+  rig.run(1m)
+  for (key, outcome) in [("A", Outcome.accepted), ("C", Outcome.absent)] {
+    expect rig.peers.time_packet(key, 1472, rig.now - 2s, rig.now) == outcome
+    expect rig.peers.data_arrived(key, 1472, rig.now) == outcome
+    expect rig.peers.data_lost(key, 1472, rig.now) == outcome
+    expect rig.peers.data_refused(key, 1472, 1300, rig.now) == outcome
+  }
+
+  expect rig.peers.data_refused("B", 1472, 1199, rig.now) == :rejected
+  expect rig.peers.size("A") == 1200 and rig.peers.wait("A") == 4s
+  expect rig.is_settled_at("B", 1472) and rig.peers.wait("B") == 1s and rig.peers.count() == 2
+}
