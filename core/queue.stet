@@ -16,11 +16,11 @@ fn Turn.is_before(self, other: Turn) -> Bool {
 
 pub data Entry { turn: Turn, id: Size }
 
-pub type Queue {
-  heap: List<Entry> = [],
-  // Where each id is in the heap, if it's queued.
-  places: List<Size?> = [],
-}
+// Where an id is in the heap. An optional would take twice the room in an unoptimized build.
+const nowhere = -1
+type Place = Int where it >= nowhere
+
+pub type Queue { heap: List<Entry> = [], places: List<Place> = [] }
 
 pub fn Queue.new(room: Size) -> Queue {
   var queue = Queue {}
@@ -35,7 +35,7 @@ pub fn Queue.id_count(self) -> Size { @places.size }
 pub fn Queue.first(self) -> Entry? { @heap.first() }
 
 // Adds the next id, without queuing it.
-pub fn Queue.add_id(edit self) { @places.push(none) }
+pub fn Queue.add_id(edit self) { @places.push(nowhere) }
 
 // Removes a destination, and gives its id to the last.
 pub fn Queue.swap_remove_id(edit self, id: Size) {
@@ -43,14 +43,14 @@ pub fn Queue.swap_remove_id(edit self, id: Size) {
 
   _ = @leave(id)
   @places.swap_remove(id)
-  if id < @places.size and @places[id] is some(at) { @heap[at].id = id }
+  if id < @places.size and @places[id] != nowhere { @heap[@places[id]].id = id }
 }
 
 // Queues an id that isn't queued.
 pub fn Queue.join(edit self, id: Size, turn: Turn) {
   proved require id < @id_count()
 
-  if @places[id] is not none { panic("a destination is queued only once") }
+  if @places[id] != nowhere { panic("a destination is queued only once") }
   @places[id] = @heap.size
   @heap.push(Entry { turn, id })
   @sift_up(@heap.size - 1)
@@ -60,12 +60,13 @@ pub fn Queue.join(edit self, id: Size, turn: Turn) {
 pub fn Queue.leave(edit self, id: Size) -> Turn? {
   proved require id < @id_count()
 
-  at = try @places[id]
+  at = @places[id]
+  if at == nowhere { return none }
   last = @heap.size - 1
   @swap(at, last)
   turn = @heap[last].turn
   @heap.pop()
-  @places[id] = none
+  @places[id] = nowhere
   if at < last {
     @sift_up(at)
     @sift_down(at)

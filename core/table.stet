@@ -9,9 +9,9 @@ import ./recency { Recency }
 import ./schedule { Need, Schedule }
 import ./sizes { PacketSize, SizeRange }
 
-// A new table reserves address space for its capacity, so that no call has to move what it holds.
-// It stops at this many, or a capacity that's meant as no limit would run out of memory at once.
-const max_reserved = 1 << 24
+// A new table reserves room for its capacity, so that no call has to move what it holds. It stops
+// at this many, or a capacity that's meant as no limit would waste memory, or run out of it.
+const max_reserved = 1 << 20
 
 pub data TableOptions {
   // The most destinations to keep.
