@@ -21,8 +21,13 @@ const nowhere = -1
 type Place = Int where it >= nowhere
 
 pub type Queue { heap: List<Entry> = [], places: List<Place> = [] }
+  claim every at, entry in @heap { entry.id < @places.size and @places[entry.id] == at }
+  claim every id, at in @places { at == nowhere or (at < @heap.size and @heap[at].id == id) }
+  claim every method except [add_id, swap_remove_id] { @id_count() == (old self).id_count() }
 
 pub fn Queue.new(room: Size) -> Queue {
+  claim result.id_count() == 0
+
   var queue = Queue {}
   queue.heap.reserve(room)
   queue.places.reserve(room)
@@ -60,6 +65,8 @@ pub fn Queue.join(edit self, id: Size, turn: Turn) {
 pub fn Queue.leave(edit self, id: Size) -> Turn? {
   proved require id < @id_count()
 
+  claim @places[id] == nowhere
+
   at = @places[id]
   if at == nowhere { return none }
   last = @heap.size - 1
@@ -76,6 +83,10 @@ pub fn Queue.leave(edit self, id: Size) -> Turn? {
 }
 
 fn Queue.sift_up(edit self, from: Size) {
+  proved require from < @heap.size
+
+  claim @heap.size == old @heap.size
+
   var at = from
   while at > 0 {
     parent = (at - 1) / fan_out
@@ -86,6 +97,8 @@ fn Queue.sift_up(edit self, from: Size) {
 }
 
 fn Queue.sift_down(edit self, from: Size) {
+  proved require from < @heap.size
+
   var at = from
   loop {
     var earliest = at
@@ -100,6 +113,8 @@ fn Queue.sift_down(edit self, from: Size) {
 }
 
 fn Queue.swap(edit self, a: Size, b: Size) {
+  proved require a < @heap.size and b < @heap.size
+
   @heap.swap(a, b)
   @places[@heap[a].id] = a
   @places[@heap[b].id] = b

@@ -9,6 +9,9 @@ type Link { older: Size, newer: Size }
 
 // A ring of links. Link 0 joins the newest to the oldest, and each id has link id + 1.
 pub type Recency { links: List<Link> }
+  claim @links.size > 0
+  claim every at, link in @links { link.newer < @links.size and @links[link.newer].older == at }
+  claim every at, link in @links { link.older < @links.size and @links[link.older].newer == at }
 
 pub fn Recency.new(room: Size) -> Recency {
   var links: List<Link> = [Link { older: 0, newer: 0 }]
@@ -53,6 +56,8 @@ pub fn Recency.swap_remove(edit self, id: Size) {
 
 // Takes a link out of the ring, and leaves it joined to itself.
 fn Recency.unlink(edit self, at: Size) {
+  proved require at < @links.size
+
   Link { older, newer } = @links[at]
   @links[older].newer = newer
   @links[newer].older = older
@@ -60,6 +65,8 @@ fn Recency.unlink(edit self, at: Size) {
 }
 
 fn Recency.link_after(edit self, older: Size, at: Size) {
+  proved require older < @links.size and at < @links.size and @links[at].newer == at
+
   newer = @links[older].newer
   @links[at] = Link { older, newer }
   @links[older].newer = at

@@ -14,6 +14,7 @@ pub type Line = awaiting | ordinary | urgent
 pub data Need { line: Line, deadline: MonotonicTime }
 
 pub type Schedule { queues: [Queue; 3], last_ticket: Int = 0, was_last_urgent: Bool = false }
+  claim every queue in @queues { queue.id_count() == @queues[0].id_count() }
 
 pub fn Schedule.new(room: Size) -> Schedule {
   Schedule { queues: [Queue.new(room), Queue.new(room), Queue.new(room)] }

@@ -39,6 +39,8 @@ pub type Table<K: Key + Copy + Owned> {
   // All the destinations' probes are numbered in one series.
   last_number: u32 = 0,
 }
+  claim @destinations.size <= @options.capacity
+  claim @recency.size() == @destinations.size and @schedule.size() == @destinations.size
 
 pub fn Table.new(options: TableOptions) -> Table<K> {
   room = min(options.capacity, max_reserved)
@@ -187,6 +189,8 @@ fn Table.report(
 }
 
 fn Table.need(self, id: Size) -> Need {
+  proved require id < @count()
+
   destination = @destinations.value_at(id)
   deadline = destination.finder.deadline()
   if destination.finder.awaited() is not none { return Need { line: :awaiting, deadline } }
