@@ -40,9 +40,15 @@ pub type Table<K: Key + Copy + Owned> {
   last_number: u32 = 0,
 }
   claim @destinations.size <= @options.capacity
+  // The ledger proves that what it's told of is within the budget, and it's told of every probe.
+  claim @ledger.budget == @options.budget
+  claim every pub method except [poll] { @ledger.spent == old @ledger.spent }
+  claim every pub method { @options == old @options }
   claim @recency.size() == @destinations.size and @schedule.size() == @destinations.size
 
 pub fn Table.new(options: TableOptions) -> Table<K> {
+  claim result.options == options and result.count() == 0
+
   room = min(options.capacity, max_reserved)
   var destinations = Map<K, Destination>()
   destinations.reserve(room)
@@ -104,6 +110,8 @@ pub fn Table.deadline(self) -> MonotonicTime { @schedule.deadline(@ledger.next_o
 // Returns the next probe to send and its destination, or none if there's none for now. Call it
 // until it does.
 pub fn Table.poll(edit self, now: MonotonicTime) -> (K, Probe)? {
+  claim @ledger.spent == if result is none { old @ledger.spent } else { old @ledger.spent + [now] }
+
   // This doesn't wait for the budget, since it sends nothing, and it may be what makes a size fall
   // back.
   while @schedule.overdue(now) is some(id) {
