@@ -15,7 +15,17 @@ pub type Destination {
   given_up_number: u32 = 0,
   // Whether lost data has put the working size in doubt, and nothing has settled that yet.
   pub readonly is_urgent: Bool = false,
+  // Every probe that `poll` has returned.
+  pub readonly handed_out: ProofOnly<List<Probe>> = proof_only([]),
 }
+  claim if @finder.awaited() is some(probe) {
+    @handed_out.has(Probe { ..probe, number: @awaited_number })
+  }
+  claim if @finder.given_up() is some(probe) {
+    @handed_out.has(Probe { ..probe, number: @given_up_number })
+  }
+  claim if @is_urgent { @finder.is_in_doubt() }
+  claim every pub method except [poll] { @handed_out == old @handed_out }
 
 pub fn Destination.new(range: SizeRange) -> Destination {
   Destination { finder: Finder.new(range) }
@@ -23,17 +33,26 @@ pub fn Destination.new(range: SizeRange) -> Destination {
 
 // Gives up on a probe that's overdue.
 pub fn Destination.expire(edit self, now: MonotonicTime, timing: Timing) {
+  claim @follows_by_expiry(old self, now)
+
   awaited = @finder.awaited() else return
+  if now < @finder.deadline() { return }
   @finder.expire(now, timing)
   if @finder.given_up() == awaited { @given_up_number = @awaited_number }
-  @review_urgency()
+  @is_urgent = stays_urgent(@is_urgent, @finder)
 }
 
 // Returns the next probe under this number, if it's time to send it.
 pub fn Destination.poll(edit self, now: MonotonicTime, timing: Timing, number: u32) -> Probe? {
+  claim @has_lost_one_at_most(old self, now)
+  claim if result is some(probe) {
+    probe.number == number and @handed_out == old @handed_out + [probe]
+  }
+
   @expire(now, timing)
   probe = try @finder.poll(now, timing)
   @awaited_number = number
+  @handed_out = proof_only(@handed_out + [Probe { ..probe, number }])
   Probe { ..probe, number }
 }
 
@@ -45,14 +64,14 @@ pub fn Destination.probe_arrived(
 ) -> Bool {
   original = @original(probe) else return false
   is_believed = @finder.probe_arrived(original, now, timing)
-  @review_urgency()
+  @is_urgent = stays_urgent(@is_urgent, @finder)
   is_believed
 }
 
 pub fn Destination.probe_refused(edit self, probe: Probe, limit: Int) -> Bool {
   original = @original(probe) else return false
   is_believed = @finder.probe_refused(original, limit)
-  @review_urgency()
+  @is_urgent = stays_urgent(@is_urgent, @finder)
   is_believed
 }
 
@@ -80,7 +99,7 @@ pub fn Destination.data_lost(edit self, size: u16) {
 
 pub fn Destination.data_refused(edit self, size: u16, limit: Int) -> Bool {
   is_believed = @finder.data_refused(size, limit)
-  @review_urgency()
+  @is_urgent = stays_urgent(@is_urgent, @finder)
   is_believed
 }
 
@@ -96,6 +115,28 @@ fn Destination.original(self, probe: Probe) -> Probe? {
 }
 
 // The Finder's doubt ends when the size is confirmed, falls back or is found blocked.
-fn Destination.review_urgency(edit self) {
-  if not @finder.is_in_doubt() { @is_urgent = false }
+fn stays_urgent(is_urgent: Bool, finder: Finder) -> Bool { is_urgent and finder.is_in_doubt() }
+
+// Whether at most one probe has counted as lost since `before`, and only one that was out and
+// overdue. The size has then fallen only if that was at least the third of that size in a row, and
+// the wait is the same.
+pub spec fn Destination.has_lost_one_at_most(
+  self,
+  before: Destination,
+  now: MonotonicTime,
+) -> Bool {
+  was = before.finder
+  is_strike = was.is_overdue(now) and was.awaited()?.size == was.size()
+  @finder.strikes() <= was.strikes() + Int(is_strike)
+    and (@finder.size() == was.size()
+      or (@finder.size() < was.size() and is_strike and was.strikes() >= 2))
+    and @finder.wait() == was.wait()
+}
+
+// Whether this is `before`, or what's left of it once its probe has been given up.
+pub spec fn Destination.follows_by_expiry(self, before: Destination, now: MonotonicTime) -> Bool {
+  identical(self, before)
+    or (@finder.awaited() is none
+      and @handed_out == before.handed_out
+      and @has_lost_one_at_most(before, now))
 }

@@ -35,13 +35,13 @@ fn settled_at(path_size: Int) -> Rig {
 test "a probe is known by the table's number, and not by the Finder's" {
   var rig = Rig {}
   probe = try rig.next_probe()
-  before = rig.destination
+  before = rig.destination.finder
   expect probe == Probe { number: rig.number, size: 1472 }
   for stray in [Probe { ..probe, number: 1 }, Probe { ..probe, size: 1471 }] {
     expect not rig.answer(stray) and not rig.destination.probe_refused(stray, 1300)
   }
 
-  expect rig.destination == before
+  expect rig.destination.finder == before
   expect rig.answer(probe) and rig.destination.finder.size() == 1472
 }
 
