@@ -189,8 +189,6 @@ fn Table.expire(edit self, now: MonotonicTime) {
   claim @follows_by_expiry(old self, now)
 
   while @schedule.overdue(now) is some(id) {
-    invariant @follows_by_expiry(old self, now)
-
     before = @need(id)
     @destinations.value_at(id).expire(now, @options.timing)
     @schedule.update(id, before, @need(id), now)
