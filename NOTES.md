@@ -1,7 +1,10 @@
 # Notes
 
 ## Open questions
-None.
+- Should a remembered size also cost just one probe on a path whose round trip is the timeout or more?
+  Today it takes several, and a search up to that size, since the first probe is given up before its answer
+  comes. Waiting 64 timeouts for that probe would mend this, but would keep a destination at the floor
+  for that long whenever its path had shrunk, or the probe was lost.
 
 ## Rules that must always hold
 1. The working size rises only after a probe of that size is acknowledged.
@@ -23,6 +26,7 @@ None.
     handed out for, and only until that's dropped or removed. Otherwise it doesn't even change the wait.
 13. No call scans a table, and one of a million 16-byte keys takes at most 256 bytes for each, however
     many have come and gone.
+14. A remembered size never takes a destination outside its range.
 
 ## Other rules
 - The floor, which the caller names, is used until a probe is acknowledged. The working size also falls
@@ -68,6 +72,15 @@ None.
 - Bytes whose acknowledgment was lost may cross the wire twice. The receiver passes them on once.
 - A receiver spends at most 1 MiB, by default, on pieces that come early, and doesn't acknowledge any
   that it has no room for.
+
+### With a remembered size
+- By rule 1, it isn't used until a probe of it is acknowledged. Until then the size is the floor, and the
+  status is `searching`.
+- A remembered size that equals the floor gets its one probe too, whatever data arrives first. The search
+  interval is counted from when the probe is sent.
+- If that probe is lost, the sizes up to the remembered one are searched as usual. Larger ones wait for the
+  periodic search, or for a blocked path to recover.
+- It doesn't change a destination's place in line, or make it urgent.
 
 ### In a table
 - While the budget has room, each destination gets the same sizes at the same times as a Finder alone.
