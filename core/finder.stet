@@ -95,9 +95,15 @@ pub type Finder {
       and @strikes() <= (old self).strikes()
   }
 
-pub fn Finder.new(range: SizeRange = SizeRange {}) -> Finder {
+// A `remembered` size is probed first, and if that arrives, the finder settles there with no
+// search. One above the ceiling counts as the ceiling, and one below the floor is ignored.
+pub fn Finder.new(range: SizeRange = SizeRange {}, remembered: Int? = none) -> Finder {
   claim result.size() == range.floor and result.awaited() is none and result.strikes() == 0
   claim result.search.floor is :untried and result.given_up() is none
+
+  if remembered is some(size) and Search.resume(range, size) is some(search) {
+    return Finder { search }
+  }
 
   Finder { search: Search.new(range) }
 }

@@ -525,3 +525,76 @@ test "occasional data doesn't keep a slow path's size from being found" {
 
   expect rig.finder.size() == 1400
 }
+
+fn remembering(size: Int) -> Rig { Rig { finder: Finder.new(remembered: size) } }
+
+test "on an unchanged path, a remembered size is settled by one probe, in one round trip" {
+  size = each(1200, 1201, 1392, 1472)
+  var rig = remembering(size)
+  expect rig.run_slowly(40ms, size, 40ms) == [size]
+  expect rig.finder.size() == 1200 and rig.finder.status() == :searching
+  expect rig.run_slowly(1us, size, 40ms) == []
+  expect rig.finder.size() == size and rig.finder.status() == :settled
+  expect rig.run(9m, size) == []
+}
+
+test "a remembered size above the ceiling counts as the ceiling" {
+  range = SizeRange { floor: 1232, ceiling: 1452 }
+  var rig = Rig { finder: Finder.new(range, each(1453, 8972, 65_536 + 1300, Int.max_value())) }
+  expect rig.run(9m, 9000) == [1452] and rig.finder.size() == 1452
+}
+
+test "a remembered size below the floor is ignored" {
+  expect Finder.new(remembered: each(1199, 576, 0, -1, Int.min_value())) == Finder.new()
+}
+
+test "a path that has outgrown its remembered size is found one search interval later" {
+  var rig = remembering(1392)
+  expect rig.run(10m, 1472) == [1392] and rig.finder.size() == 1392
+  expect rig.run(1s, 1472) == [1393, 1472] and rig.finder.size() == 1472
+}
+
+test "whatever size is remembered, nothing that doesn't fit is used, and the right size is found" (
+  remembered: AnyPathSize,
+  path_size: AnyPathSize,
+) {
+  var rig = remembering(remembered)
+  for _ in 0..60 {
+    _ = rig.run(1s, path_size)
+    expect rig.finder.size() <= max(path_size, 1200)
+  }
+
+  found = if remembered < 1200 { path_size } else { min(remembered, path_size) }
+  expect rig.finder.size() == found.clamp(1200, 1472)
+  expect rig.finder.status() == if path_size < 1200 { :blocked } else { :settled }
+  _ = rig.run(11m, path_size)
+  expect rig.finder.size() == path_size.clamp(1200, 1472)
+}
+
+test "a remembered size is still reached if its probe is lost, or there's an outage" {
+  size = each(1200, 1392)
+  var rig = remembering(size)
+  expect rig.run(each(1s, 1h), 0)[0] == size
+  _ = rig.run(2m, size)
+  expect rig.finder.size() == size and rig.finder.status() == :settled
+}
+
+test "a remembered size is still reached on a slow path" {
+  (round_trip, span) = each((1s, 3m), (7s, 5m), (63s, 10m))
+  var rig = remembering(1392)
+  expect rig.run_slowly(span, 1392, round_trip).size <= 40
+  expect rig.finder.size() == 1392 and rig.finder.status() == :settled
+}
+
+test "a complaint about the remembered size saves the search" {
+  var rig = remembering(1392)
+  expect rig.finder.probe_refused(try rig.next_probe(), 1300)
+  expect rig.run(1m, 1300) == [1300] and rig.finder.size() == 1300
+}
+
+test "a remembered size leaves no trace once it's settled" (size: PathSize) {
+  var resumed = remembering(size), searched = Rig {}
+  _ = resumed.run(1m, size)
+  _ = searched.run(1m, size)
+  expect resumed.finder.search == searched.finder.search
+}

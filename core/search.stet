@@ -55,6 +55,13 @@ pub fn Search.new(range: SizeRange) -> Search {
   Search { range, size: range.floor, limit: range.ceiling }
 }
 
+// Starts a search that goes no higher than a remembered size. That's probed first, and so settles
+// the search if it arrives. Returns none if it's below the floor.
+pub fn Search.resume(range: SizeRange, remembered: Int) -> Search? {
+  if remembered < range.floor { return none }
+  Search { range, size: range.floor, limit: u16(min(remembered, range.ceiling)) }
+}
+
 // Returns the size to probe, or none if the search has settled.
 pub fn Search.next_size(self) -> PacketSize? {
   claim if result is some(next) { @size <= next <= @limit }
