@@ -38,6 +38,10 @@ pub type Status = searching | settled | blocked
 
 type Awaiting = nothing | trial | witness
 
+// The path is `witnessed` if a probe has been acknowledged since the last one was lost. It's only
+// `remembered` if the finder was given a size, and no probe has been acknowledged or lost yet.
+type Evidence = remembered | witnessed | unwitnessed
+
 pub type Finder {
   // When the probe that's out counts as lost. If none is out, the earliest time to send the next.
   due: MonotonicTime = MonotonicTime.distant_past(),
@@ -47,8 +51,7 @@ pub type Finder {
   loss: BackgroundLoss = BackgroundLoss.new(),
   last_number: u32 = 0,
   awaiting: Awaiting = :nothing,
-  // Whether a probe has been acknowledged since the last one was lost.
-  is_witnessed: Bool = true,
+  evidence: Evidence = :witnessed,
   lost_witnesses: u8 = 0,
   // How many data packets have been lost since a packet as large as any of them arrived, and the
   // largest of their sizes.
@@ -102,7 +105,7 @@ pub fn Finder.new(range: SizeRange = SizeRange {}, remembered: Int? = none) -> F
   claim result.search.floor is :untried and result.given_up() is none
 
   if remembered is some(size) and Search.resume(range, size) is some(search) {
-    return Finder { search }
+    return Finder { search, evidence: :remembered }
   }
 
   Finder { search: Search.new(range) }
@@ -171,7 +174,7 @@ pub fn Finder.poll(edit self, now: MonotonicTime, timing: Timing = Timing {}) ->
   if not is_check { @next_search = now + timing.search_interval }
   if @search.next_size() is none { @search.reopen() }
 
-  @awaiting = if @search.is_repeating() and not @is_witnessed { :witness } else { :trial }
+  @awaiting = if @search.is_repeating() and @evidence is :unwitnessed { :witness } else { :trial }
   @last_number = @last_number +% 1
   if @given_up_age < u8.max_value() { @given_up_age += 1 } else { @given_up_size = none }
   @due = now + @wait(timing)
@@ -214,7 +217,7 @@ pub fn Finder.probe_arrived(edit self, probe: Probe, now: MonotonicTime, timing:
   }
 
   @loss.add_arrival()
-  @is_witnessed = true
+  @evidence = :witnessed
   @lost_witnesses = 0
   @stop_waiting()
   true
@@ -265,8 +268,9 @@ pub fn Finder.data_arrived(edit self, size: u16) {
   if size >= @largest_lost { @excuse_losses() }
   if not @has_lost_run() { @loss.add_arrival() }
 
-  // A full packet is as good as a probe of the working size.
-  if size != @size() { return }
+  // A full packet is as good as a probe of the working size. But a remembered size needs its probe
+  // to set `next_search`, or that would be due as soon as it had settled.
+  if size != @size() or @evidence is :remembered { return }
   if @search.floor is :blocked { @search.doubt() }
   if @search.is_checking() {
     @loss.add_losses(@search.note_arrival())
@@ -382,7 +386,7 @@ fn Finder.give_up(edit self, now: MonotonicTime, timing: Timing) {
       was_checking = @search.is_checking()
       @search.note_miss(@loss.misses_needed())
       if was_checking and not @search.is_checking() { @forget_losses() }  // They didn't fit.
-      @is_witnessed = false
+      @evidence = :unwitnessed
     }
     :witness if @lost_witnesses < patience => {
       @lost_witnesses += 1

@@ -303,6 +303,15 @@ type PathSize = Int where 1200 <= it <= 1472
 type News = nothing | lost_run | full_packet | small_packet
 type Pattern = List<News> where 1 <= it.size <= 40
 
+fn Rig.hear(edit self, news: News) {
+  match news {
+    :nothing => {}
+    :lost_run => @lose_data(max_misses, @finder.size())
+    :full_packet => @finder.data_arrived(@finder.size())
+    :small_packet => @finder.data_arrived(100)
+  }
+}
+
 // The pattern of news is repeated for as long as the search takes, with one item in each round
 // trip.
 test "whatever becomes of data, the search finds the size and ends" (
@@ -313,13 +322,7 @@ test "whatever becomes of data, the search finds the size and ends" (
   for round in 0..1000 {
     rig.now += 250ms
     if answer.take() is some(probe) { _ = rig.answer(probe) }
-    match pattern[round % pattern.size] {
-      :nothing => {}
-      :lost_run => rig.lose_data(max_misses, rig.finder.size())
-      :full_packet => rig.finder.data_arrived(rig.finder.size())
-      :small_packet => rig.finder.data_arrived(100)
-    }
-
+    rig.hear(pattern[round % pattern.size])
     probe = rig.finder.poll(rig.now) else continue
     if probe.size <= path_size { answer = probe } else { swallowed += 1 }
   }
@@ -597,4 +600,27 @@ test "a remembered size leaves no trace once it's settled" (size: PathSize) {
   _ = resumed.run(1m, size)
   _ = searched.run(1m, size)
   expect resumed.finder.search == searched.finder.search
+}
+
+test "data that confirms a remembered floor doesn't bring the periodic search forward" {
+  var rig = remembering(1200)
+  for news in [News.lost_run, News.full_packet] { rig.hear(news) }
+  expect rig.run(10m, 1200) == [1200] and rig.finder.status() == :settled
+}
+
+test "whatever becomes of data before it's probed, a remembered size costs one probe" (
+  pattern: Pattern,
+) {
+  size = each(1200, 1392)
+  var rig = remembering(size)
+  for news in pattern { rig.hear(news) }
+  expect rig.run(10m, size) == [size]
+  expect rig.finder.size() == size and rig.finder.status() == :settled
+}
+
+test "once a remembered size has been probed, a full packet ends a check as usual" {
+  var rig = remembering(each(1200, 1392))
+  _ = rig.run(1m, 1392)
+  for news in [News.lost_run, News.full_packet] { rig.hear(news) }
+  expect rig.finder.status() == :settled and rig.run(8m, 1392) == []
 }
