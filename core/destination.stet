@@ -27,8 +27,8 @@ pub type Destination {
   claim if @is_urgent { @finder.is_in_doubt() }
   claim every pub method except [poll] { @handed_out == old @handed_out }
 
-pub fn Destination.new(range: SizeRange) -> Destination {
-  Destination { finder: Finder.new(range) }
+pub fn Destination.new(range: SizeRange, remembered: Int? = none) -> Destination {
+  Destination { finder: Finder.new(range, remembered) }
 }
 
 // Gives up on a probe that's overdue.

@@ -94,8 +94,15 @@ pub fn Table.wait(self, key: K) -> Duration? {
 }
 
 // Returns a destination's working size. One that's absent is added, with `range` or else the
-// table's, and if the table is full, the one that was used longest ago is dropped.
-pub fn Table.use(edit self, key: K, now: MonotonicTime, range: SizeRange? = none) -> Usage<K> {
+// table's, and if the table is full, the one that was used longest ago is dropped. It starts at its
+// floor, and tries any `remembered` size as a new Finder does.
+pub fn Table.use(
+  edit self,
+  key: K,
+  now: MonotonicTime,
+  range: SizeRange? = none,
+  remembered: Int? = none,
+) -> Usage<K> {
   claim @size(key) == result.size
   claim if (old @destinations).has(key) {
     identical(@destinations, old @destinations)
@@ -123,7 +130,7 @@ pub fn Table.use(edit self, key: K, now: MonotonicTime, range: SizeRange? = none
     dropped = oldest
   }
 
-  destination = Destination.new(range else @options.range)
+  destination = Destination.new(range else @options.range, remembered)
   @destinations[key] = destination
   @recency.push()
   @schedule.push(now)

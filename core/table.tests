@@ -19,10 +19,10 @@ fn Rig.new(capacity: Int = 100, budget: Budget = Budget {}) -> Rig {
   Rig { peers: Table<Text>.new(TableOptions { capacity, budget }) }
 }
 
-fn Rig.add(edit self, keys: [Str], path_size: Int) {
+fn Rig.add(edit self, keys: [Str], path_size: Int, remembered: Int? = none) {
   for key in keys {
     @path_sizes[key] = path_size
-    expect @peers.use(key, @now) == Usage { size: 1200 }
+    expect @peers.use(key, @now, none, remembered) == Usage { size: 1200 }
   }
 }
 
@@ -244,4 +244,79 @@ test "reports about data reach their own destination, and say so if it's absent"
   expect rig.peers.data_refused("B", 1472, 1199, rig.now) == :rejected
   expect rig.peers.size("A") == 1200 and rig.peers.wait("A") == 4s
   expect rig.is_settled_at("B", 1472) and rig.peers.wait("B") == 1s and rig.peers.count() == 2
+}
+
+test "on an unchanged path, a remembered size is settled by one probe, in one round trip" {
+  size = each(1392, 1200)
+  var rig = Rig.new()
+  rig.add(["A"], size, remembered: size)
+  rig.run(40ms)
+  expect rig.is_settled_at("A", u16(size))
+  rig.run(9m)
+  expect rig.sent == [Sent { key: "A", time: 0s, size }]
+}
+
+test "a path that has outgrown its remembered size is found by the periodic search" {
+  var rig = Rig.new()
+  rig.add(["C"], 1472, remembered: 1392)
+  rig.run(9m)
+  expect rig.is_settled_at("C", 1392)
+  rig.run(2m)
+  expect rig.is_settled_at("C", 1472)
+}
+
+test "a remembered size that no longer fits is never used" {
+  var rig = Rig.new()
+  rig.add(["S"], 1300, remembered: 1392)
+  for _ in 0..1500 {
+    expect rig.peers.use("S", rig.now, remembered: 1392).size <= 1300
+    rig.run(round_trip)
+  }
+
+  expect rig.is_settled_at("S", 1300)
+}
+
+test "a remembered size above a destination's ceiling counts as the ceiling" {
+  var rig = Rig.new()
+  rig.path_sizes["D"] = 9000
+  expect rig.peers.use("D", start, SizeRange { floor: 1232, ceiling: 1452 }, 8972).size == 1232
+  rig.run(40ms)
+  expect rig.is_settled_at("D", 1452)
+}
+
+test "a remembered size below the floor is ignored" {
+  var rig = Rig.new()
+  rig.add(["E"], 1392, remembered: 576)
+  rig.run(1m)
+  expect rig.sent.size == 16 and rig.sent == sent_alone("E", 1392) and rig.is_settled_at("E", 1392)
+}
+
+test "a remembered size is ignored if the destination is present, and isn't kept once it's gone" {
+  var rig = Rig.new(capacity: 1)
+  rig.add(["F"], 1392, remembered: each(none, 1392))
+  rig.run(1m)
+  rig.sent.clear()
+  expect rig.peers.use("F", rig.now, remembered: 1300).size == 1392
+  rig.run(1m)
+  expect rig.sent == [] and rig.is_settled_at("F", 1392)
+
+  if each(true, false) {
+    expect rig.peers.remove("F")
+  } else {
+    expect rig.peers.use("G", rig.now).dropped == "F" and rig.peers.remove("G")
+  }
+
+  rig.add(["F"], 1392)
+  rig.run(1m)
+  expect rig.sent.size == 16 and rig.is_settled_at("F", 1392)
+}
+
+test "a hundred thousand remembered sizes are settled in 100 s, within the budget" {
+  set_time_limit(120s)
+  var rig = Rig.new(100_000)
+  keys = List.filled_by(100_000, i => "{i}")
+  for key in keys { rig.add([key], 1392, remembered: 1392) }
+  rig.run(100s)
+  expect keys.all(key => rig.is_settled_at(key, 1392)) and rig.sent.size == 100_000
+  for at in 100..rig.sent.size { expect rig.sent[at].time - rig.sent[at - 100].time >= 100ms }
 }

@@ -28,7 +28,13 @@ type Model {
 
 fn Model.find(self, key: Int) -> Int? { @peers.find_where(peer => peer.key == key) }
 
-fn Model.use(edit self, key: Int, now: MonotonicTime, range: SizeRange?) -> Usage<Int> {
+fn Model.use(
+  edit self,
+  key: Int,
+  now: MonotonicTime,
+  range: SizeRange?,
+  remembered: Int?,
+) -> Usage<Int> {
   var dropped: Int? = none
   if @find(key) is some(at) {
     peer = @peers.remove(at)
@@ -36,7 +42,13 @@ fn Model.use(edit self, key: Int, now: MonotonicTime, range: SizeRange?) -> Usag
   } else {
     if @peers.size == @options.capacity { dropped = @peers.remove(0).key }
     @times_set += 1
-    finder = Finder.new(range else @options.range)
+    sizes = range else @options.range
+    finder = if remembered is some(size) and size >= sizes.floor {
+      Finder.new(sizes, min(size, sizes.ceiling))
+    } else {
+      Finder.new(sizes)
+    }
+
     @peers.push(Peer { key, finder, due: now, order: @times_set })
   }
 
@@ -203,7 +215,8 @@ test "a table agrees with a list of Finders" (
       }
       1..=5 => {
         range: SizeRange? = if rng.below(3) == 0 { SizeRange { ceiling: 1204 } } else { none }
-        expect real.use(key, now, range) == model.use(key, now, range)
+        remembered = if rng.below(3) == 0 { rng.choice(path_sizes) } else { none }
+        expect real.use(key, now, range, remembered) == model.use(key, now, range, remembered)
       }
       6..=19 => now += rng.below(6) * 250ms
       20..=49 => if model.poll_with(edit real, now) is some(next) {
