@@ -46,6 +46,17 @@ fn run(edit peers: Table<Address>, start: MonotonicTime, end: MonotonicTime) -> 
   probes
 }
 
+// Returns how many of the million destinations from `first` on have settled at 1392.
+fn count_settled(peers: Table<Address>, first: Int) -> Int {
+  var settled = 0
+  for number in first..first + count {
+    address = address_of(number)
+    settled += Int(peers.status(address) == :settled and peers.size(address) == 1392)
+  }
+
+  settled
+}
+
 fn main() -> u8 {
   before = peak_bytes()
   began = Clock.monotonic()
@@ -56,12 +67,7 @@ fn main() -> u8 {
   probes = run(edit peers, start, start + 1m)
   took = Clock.monotonic() - began
 
-  var settled = 0
-  for number in 0..count {
-    address = address_of(number)
-    settled += Int(peers.status(address) == :settled and peers.size(address) == 1392)
-  }
-
+  settled = count_settled(peers, 0)
   Console.print("{settled} destinations settled, by {probes} probes, in {took}")
   if settled != count or took >= 1m { return 1 }
 
@@ -79,6 +85,14 @@ fn main() -> u8 {
   }
 
   if peers.count() != count { return 1 }
+
+  // A third million have their size remembered, so the budget lets them all settle in a second.
+  for number in 2 * count..3 * count { _ = peers.use(address_of(number), now, remembered: 1392) }
+  resuming_probes = run(edit peers, now, now + 1s)
+  resumed = count_settled(peers, 2 * count)
+  Console.print("{resumed} settled at a remembered size, by {resuming_probes} probes")
+  if resumed != count or resuming_probes != count { return 1 }
+
   (some(first), some(peak)) = (before, peak_bytes()) else {
     if Env.get("SKIP_FILE") is some(path) { io.save("{path}", "memory can't be measured here") }
     return 0
