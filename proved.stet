@@ -39,6 +39,25 @@ pub fn count_lost_probes(edit finder: Finder, events: [Event]) -> Int {
   lost
 }
 
+// If a remembered size's probe is answered, that one probe settles a new finder there, and no other
+// is due until one search interval after it was sent.
+pub fn resume_unchanged_path(
+  range: SizeRange,
+  remembered: Int,
+  sent: MonotonicTime,
+  answered: MonotonicTime,
+  timing: Timing,
+) -> Finder {
+  require remembered >= range.floor
+
+  claim result.status() is :settled and result.size() == min(remembered, range.ceiling)
+  claim result.deadline() == sent + timing.search_interval
+
+  var finder = Finder.new(range, remembered)
+  if finder.poll(sent, timing) is some(probe) { _ = finder.probe_arrived(probe, answered, timing) }
+  finder
+}
+
 // Before which probes lost data casts doubt on the working size. The pattern repeats without end.
 pub type Doubts = List<Bool> where it.size > 0
 
@@ -57,6 +76,25 @@ pub fn search_new_path(
   claim result.floor == if capacity < range.floor { :blocked } else { :carried }
 
   var search = Search.new(range)
+  finish(edit search, capacity, misses_needed, doubts)
+  search
+}
+
+// A remembered size that such a path no longer carries doesn't keep a search from the right answer.
+pub fn resume_shrunken_path(
+  range: SizeRange,
+  remembered: Int,
+  capacity: Int,
+  misses_needed: u8,
+  doubts: Doubts,
+) -> Search {
+  require min_misses <= misses_needed <= max_misses and capacity < remembered
+
+  claim terminates
+  claim result.size == capacity.clamp(range.floor, range.ceiling)
+  claim result.floor == if capacity < range.floor { :blocked } else { :carried }
+
+  var search = Search.resume(range, remembered) else Search.new(range)
   finish(edit search, capacity, misses_needed, doubts)
   search
 }

@@ -30,3 +30,9 @@ test "a probe counts as lost only once it's overdue" {
   expect count_lost_probes(edit finder, List.filled(max_misses, Event.data_lost(1472)) + polls) == 1
   expect finder.size() == 1472
 }
+
+test "a remembered size settles a finder, or bounds the search of a path that has shrunk" {
+  now = Clock.monotonic()
+  expect resume_unchanged_path(SizeRange {}, 1392, now, now + 40ms, Timing {}).size() == 1392
+  expect resume_shrunken_path(SizeRange {}, 1392, 1300, min_misses, [false]).size == 1300
+}

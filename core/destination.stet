@@ -26,6 +26,7 @@ pub type Destination {
   }
   claim if @is_urgent { @finder.is_in_doubt() }
   claim every pub method except [poll] { @handed_out == old @handed_out }
+  claim every pub method { @finder.range() == (old @finder).range() }
 
 pub fn Destination.new(range: SizeRange, remembered: Int? = none) -> Destination {
   Destination { finder: Finder.new(range, remembered) }

@@ -64,6 +64,8 @@ pub type Finder {
   stretch: Stretch = 1,
 }
   claim @lost_witnesses <= patience + max_doublings and @unexplained_losses <= max_misses
+  // It keeps the range that it was made with, which a Search stays within.
+  claim every pub method { @range() == (old self).range() }
   // Only an acknowledged probe raises the working size.
   claim every pub method except [probe_arrived] { @size() <= (old self).size() }
   // Only an overdue probe or a complaint lowers it.
@@ -103,6 +105,9 @@ pub type Finder {
 pub fn Finder.new(range: SizeRange = SizeRange {}, remembered: Int? = none) -> Finder {
   claim result.size() == range.floor and result.awaited() is none and result.strikes() == 0
   claim result.search.floor is :untried and result.given_up() is none
+  claim result.range() == range
+  claim (remembered is some(size) and size >= range.floor)
+    or identical(result, Finder { search: Search.new(range) })
 
   if remembered is some(size) and Search.resume(range, size) is some(search) {
     return Finder { search, evidence: :remembered }
@@ -405,6 +410,8 @@ fn Finder.stop_waiting(edit self) {
   @awaiting = :nothing
   @due = MonotonicTime.distant_past()
 }
+
+pub spec fn Finder.range(self) -> SizeRange { @search.range }
 
 // How many probes of the working size have been lost in a row.
 pub spec fn Finder.strikes(self) -> Int { @search.strikes }

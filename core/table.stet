@@ -50,6 +50,10 @@ pub type Table<K: Key + Copy + Owned> {
     every name, _ in @destinations { @handed_out(name) == (old self).handed_out(name) }
   }
   claim every pub method except [use, remove] { @has_same_keys(old self) }
+  // A destination keeps its range, which its Finder stays within.
+  claim every pub method except [use, remove] {
+    every name, _ in @destinations { @range(name) == (old self).range(name) }
+  }
   // Only an acknowledged probe raises a size, and only an overdue probe or a complaint lowers one.
   claim every pub method except [use, probe_arrived] {
     every name, _ in @destinations { not @is_larger(name, old self) }
@@ -107,7 +111,9 @@ pub fn Table.use(
   claim if (old @destinations).has(key) {
     identical(@destinations, old @destinations)
   } else {
-    result.size == (range else @options.range).floor and @handed_out(key) == []
+    result.size == (range else @options.range).floor
+      and @handed_out(key) == []
+      and @range(key) == (range else @options.range)
   }
 
   // It drops a destination only to make room, and says which.
@@ -297,6 +303,8 @@ fn Table.need(self, id: Size) -> Need {
 spec fn Table.handed_out(self, key: K) -> [Probe] {
   if @destinations.get(key) is some(destination) { destination.handed_out } else { [] }
 }
+
+spec fn Table.range(self, key: K) -> SizeRange? { (try @destinations.get(key)).finder.range() }
 
 // How many probes of a destination's working size have been lost in a row.
 spec fn Table.strikes(self, key: K) -> Int {
