@@ -84,3 +84,67 @@ gives every probe the same number; it gives each probe up after 1 ms; a Sender i
 window. README.md now calls those three jobs only tested. It also said two things too broadly about a
 remembered size: that every rule about the size holds with one, though a path that has grown settles too
 low at first, and that any acknowledgment of its probe settles it, though a late one doesn't.
+
+## 2027-01-07, second review, at a119305
+
+The code is the same as in the review above, and I didn't try its bugs again. This time I used the package as
+an outsider would, from programs that get it by `stet add`. They aren't committed. Settings are the defaults
+unless an entry says otherwise, and I didn't check what's called proved.
+
+These worked:
+- README.md's five examples, under `stet build`.
+- A thousand two-hour runs on unchanging paths, idle or busy, with up to 30% loss or 20 s of jitter each way.
+  The size fell once, briefly, and no path was called `blocked`.
+- A shrink in mid-transfer to each size in the range, behind two tunnels that swallow, adjust or forward
+  complaints. Every byte arrived, and every size was exact.
+- Windows of 1 byte to 2^56, timeouts of 1 ms and an hour, a Receiver with no room for early pieces, bit errors
+  that hit large packets most, and a timeout with 262,145 packets in flight, which took 7 ms.
+- Tables of 10,000 to 2.2 million under churn, which took 222 to 251 bytes for each, and Int keys that differ
+  only in their high bits.
+
+### The bug
+
+**5. A program that adds the package and uses a Table can't be released.**
+- Input: in a new project, run `stet add PATH_TO_THIS_FOLDER net/pathsize`, as README.md says. Save its example
+  from "With many destinations" or "Picking up from a remembered size" as src/main.stet. Run `stet release`.
+- Right: it writes out/main, as it does for the other three examples. SPEC.md asks for "a package that other
+  programs import", and a release is how those are shipped.
+- Seen, with stet 20270105-b000e3838: nothing is built, and it prints this.
+
+  ```
+  deps/net.pathsize/core/table.stet:134:19: error: unproved: This index may be out of range, and
+  `must only panic explicitly` covers it. This is in package `net/pathsize`. Its author needs to fix it.
+  Also at 296:17.
+  ```
+
+  A program that only calls `new`, `use`, `poll`, `probe_arrived` and `count` fails the same way with each of
+  the seven key types that I tried, including Int and `[u8; 16]`. Neither `--thorough` nor running
+  `stet prove deps` first helps. It also fails at f95ee8f, before remembered sizes.
+- It's easy to miss. `stet build` and `stet prove` pass in the user's project. `stet release` passes in this
+  one, and so does a release of that same small program from a subfolder here.
+
+### Gaps for the owner to decide
+
+- **Below the floor, one moment's loss can stop a stream whose messages all fit.** A silent path carries 1100.
+  Each second I write twelve messages of 100 bytes, and poll after each. The status is `blocked`, but all
+  4,320,000 bytes of an hour arrive. If just one second's twelve are lost, they're resent as a packet of 1200,
+  and nothing more is output: 4,248,000 bytes were still queued after the hour. NOTES.md says that full packets
+  wait on a blocked path, but this caller never wrote one. Should small messages keep moving?
+- **When all of a large table's paths shrink at once, none falls back for minutes.** That happens if the server's
+  own link gets a tunnel. 100,000 peers each get a full packet a second, and go from 1392 to 1300. The first
+  falls back after 403 s and the last after 605 s, where one alone takes 7 s. Each loses all its data until then.
+- **Dead peers can take the whole budget.** With 100,000 that stopped answering over an hour ago, the table still
+  sends 1,000 probes a second, and a new destination takes 570 s to settle, not 9 s. README.md doesn't say
+  that it's up to the caller to `remove` them.
+- **A Sender keeps the memory of its largest backlog until it's wholly idle.** I wrote 500 MB, and then 100 bytes
+  every 10 ms. After an hour it had 400 bytes queued, and still held nearly 500 MB. It freed that when
+  `queued()` reached 0.
+- **A Receiver that restarts stalls the stream, and nothing shows why.** I replaced it in mid-stream, with the
+  same token. It acknowledged new data and output none. A day later the Sender was `settled` with 100,000 bytes
+  queued, and had stopped sending data. README.md warns only of a new Sender with an old Receiver.
+- **Two kinds of path keep the size too low.** If a hop carries 1400 but its complaints say 1280, the size gains
+  one byte in each periodic search, and is 1286 after an hour. And behind a policer (64,000 bytes a second, a
+  burst of 500,000, a 5 ms round trip), a busy Sender whose path shrank to 1400 never got back to that in an
+  hour. It sent 4,510 probes, and ended at 1385.
+- **The limit of 2^32 data packets is as NOTES.md describes.** An acknowledgment that was held back that long
+  was taken for a lost packet's, and the stream stalled. I didn't try a table's limit of 2^32 probes.
