@@ -131,7 +131,9 @@ pub fn Table.use(
 
   var dropped: K? = none
   if @count() == @options.capacity {
-    oldest = copy @destinations.key_at(@recency.oldest() else panic("a full table isn't empty"))
+    id = @recency.oldest() else panic("a full table isn't empty")
+    @check_id(id)
+    oldest = copy @destinations.key_at(id)
     _ = @remove(oldest)
     dropped = oldest
   }
@@ -293,10 +295,21 @@ fn Table.report(
 fn Table.need(self, id: Size) -> Need {
   proved require id < @count()
 
+  @check_id(id)
   destination = @destinations.value_at(id)
   deadline = destination.finder.deadline()
   if destination.finder.awaited() is not none { return Need { line: :awaiting, deadline } }
   Need { line: if destination.is_urgent { :urgent } else { :ordinary }, deadline }
+}
+
+// This is proved never to panic, but that takes the table's claims, which a user's release doesn't
+// use. It has to prove each index again for the user's own keys, and can do so from this test.
+fn Table.check_id(self, id: Size) {
+  proved require id < @count()
+
+  claim id < @count()
+
+  if id >= @count() { panic("an id in a queue is a destination's") }
 }
 
 // The probes that have been handed out for a destination since it was last added.
