@@ -1,0 +1,175 @@
+// Runs a Sender, a Finder or a table's destination over a link that has a speed and a queue, which
+// a Route doesn't. It polls exactly at each deadline, and after each acknowledgment.
+
+import ./core/wire
+import ./pathsize { Finder, Options, Probe, Receiver, Sender, Status, Table, TableOptions, Timing }
+
+const start = MonotonicTime.distant_past() + 1h
+
+// A link sends one packet at a time, in order. One that's too large crosses it, and then vanishes.
+data Link {
+  carries: Int,
+  // In bytes a second. Without one, a packet takes no time.
+  speed: Int? = none,
+  // How long after a packet has been sent its acknowledgment comes.
+  latency: Duration,
+  // How many packets it holds, counting the one that it's sending. It drops any more.
+  holds: Int? = none,
+}
+
+type Kind = sender | finder | table
+type Client = sender(Sender) | finder(Finder) | table(Table<Int>)
+type Message = packet(List<u8>) | probe(Probe)
+
+data State { since: MonotonicTime, size: Int, status: Status }
+
+type Rig {
+  link: Link,
+  client: Client,
+  timing: Timing,
+  receiver: Receiver = Receiver.new(1),
+  now: MonotonicTime = start,
+  // When each packet that the link holds will have been sent.
+  departures: Deque<MonotonicTime> = Deque(),
+  // What has got through, and when it's acknowledged.
+  delivered: Deque<(MonotonicTime, Message)> = Deque(),
+  output: List<u8> = [],
+  probe_times: List<MonotonicTime> = [],
+  // Each change of the client's size or status.
+  history: List<State> = [],
+}
+
+fn Rig.new(link: Link, kind: Kind, timing: Timing = Timing {}, remembered: Int? = none) -> Rig {
+  client: Client = match kind {
+    :sender => :sender(Sender.new(1, Options { timing }))
+    :finder => :finder(Finder.new(remembered: remembered))
+    :table => {
+      var peers = Table<Int>.new(TableOptions { capacity: 1, timing })
+      _ = peers.use(0, start, none, remembered)
+      :table(peers)
+    }
+  }
+
+  Rig { link, client, timing }
+}
+
+fn Rig.state(self) -> State {
+  (size, status) = match @client {
+    :sender(sender) => (sender.size(), sender.status())
+    :finder(finder) => (finder.size(), finder.status())
+    :table(peers) => (peers.size(0) else panic("absent"), peers.status(0) else panic("absent"))
+  }
+
+  State { since: @now, size, status }
+}
+
+fn Rig.is_settled_at(self, size: Int) -> Bool {
+  @state() == State { since: @now, size, status: :settled }
+}
+
+fn Rig.note_state(edit self) {
+  state = @state()
+  if @history.last() is some(last) and state == State { ..last, since: @now } { return }
+  @history.push(state)
+}
+
+fn Rig.deadline(self) -> MonotonicTime {
+  match @client {
+    :sender(sender) => sender.deadline()
+    :finder(finder) => finder.deadline()
+    :table(peers) => peers.deadline()
+  }
+}
+
+fn Rig.poll(edit self) -> Message? {
+  match edit @client {
+    :sender(sender) => {
+      var packet = List<u8>()
+      if sender.poll(@now, edit packet) { :packet(packet) } else { none }
+    }
+    :finder(finder) => :probe(try finder.poll(@now, @timing))
+    :table(peers) => :probe((try peers.poll(@now)).1)
+  }
+}
+
+fn Rig.transmit(edit self, take message: Message) {
+  (size, is_probe) = match message {
+    :packet(packet) => (packet.size, wire.decode(packet)?.kind == :probe)
+    :probe(probe) => (Int(probe.size), true)
+  }
+
+  if is_probe { @probe_times.push(@now) }
+  while @departures.first() is some(time) and time <= @now { @departures.pop_front() }
+  if @departures.size == @link.holds { return }
+  crossing = if @link.speed is some(speed) { 1s * size / speed } else { 0s }
+  departure = (@departures.last() else @now) + crossing
+  @departures.push_back(departure)
+  if size <= @link.carries { @delivered.push_back((departure + @link.latency, message)) }
+}
+
+fn Rig.acknowledge(edit self, message: Message) {
+  match edit @client {
+    :sender(sender) => if message is :packet(packet) {
+      if @receiver.receive(packet, edit @output) is some(reply) { sender.receive(reply, @now) }
+    }
+    :finder(finder) => if message is :probe(probe) {
+      _ = finder.probe_arrived(probe, @now, @timing)
+    }
+    :table(peers) => if message is :probe(probe) { _ = peers.probe_arrived(0, probe, @now) }
+  }
+}
+
+fn Rig.run(edit self, span: Duration) {
+  end = @now + span
+  loop {
+    @note_state()
+    if @poll() is some(message) {
+      @transmit(message)
+      continue
+    }
+
+    @note_state()
+    expect @deadline() > @now
+    @now = min(min(@deadline(), end), @delivered.first()?.0 else end)
+    if @now == end { return }
+    if @now < @deadline() and @delivered.pop_front() is some((_, message)) { @acknowledge(message) }
+  }
+}
+
+// Whether the size has never fallen, and has never been called settled unless it was right.
+fn Rig.was_never_wrong(self) -> Bool {
+  @history.map(state => state.size).is_sorted() and @history.all(state => {
+    state.status is :searching or (state.status is :settled and state.size == @link.carries)
+  })
+}
+
+test "a slow link settles at what it carries, and stays there" {
+  (link, timeout) = each(
+    (Link { carries: 1472, speed: 600, latency: 40ms }, 1s),
+    (Link { carries: 1400, speed: 1400, latency: 20ms }, 1s),
+    (Link { carries: 1200, speed: 1200, latency: 20ms }, 1s),
+    (Link { carries: 1454, speed: 14_400, latency: 2ms }, 100ms),
+  )
+
+  var rig = Rig.new(link, each(Kind.all), Timing { timeout })
+  rig.run(5m)
+  expect rig.is_settled_at(link.carries)
+  rig.run(55m)
+  expect rig.was_never_wrong()
+}
+
+test "a remembered size is reached on a slow link, and stays" {
+  link = Link { carries: 1472, speed: 600, latency: 40ms }
+  var rig = Rig.new(link, each(Kind.finder, Kind.table), remembered: 1472)
+  rig.run(5m)
+  expect rig.is_settled_at(1472)
+  rig.run(55m)
+  expect rig.was_never_wrong()
+}
+
+test "a fast path with no queue takes as few probes as ever" {
+  (carries, probes) = each((1472, 1), (1392, 16), (1252, 16))
+  var rig = Rig.new(Link { carries, latency: 40ms }, each(Kind.all))
+  rig.run(5m)
+  expect rig.is_settled_at(carries) and rig.probe_times.size == probes
+}
