@@ -173,3 +173,75 @@ test "a fast path with no queue takes as few probes as ever" {
   rig.run(5m)
   expect rig.is_settled_at(carries) and rig.probe_times.size == probes
 }
+
+fn stream(size: Int) -> List<u8> { List.filled_by(size, i => u8(i % 251)) }
+
+fn Rig.write(edit self, size: Int) {
+  if edit @client is :sender(sender) { sender.write(stream(size)) }
+}
+
+type Carries = Int where 1200 <= it <= 1472
+type Tenths = Int where 1 <= it < 640
+type Percent = Int where 1 <= it <= 100
+
+// Returns a link on which the ceiling has this round trip, and spends this share of it being sent.
+fn link_of(carries: Int, round_trip: Duration, percent: Percent) -> Link {
+  crossing = round_trip * percent / 100
+  speed = (1472 * 1_000_000).ceil_div(crossing.micros())
+  Link { carries, speed, latency: round_trip - crossing }
+}
+
+test "any steady link within the limit settles at what it carries, and is never wrong" (
+  carries: Carries,
+  tenths: Tenths,
+  percent: Percent,
+  kind: Kind,
+  remembered: Carries?,
+) {
+  timeout = each(100ms, 1s)
+  round_trip = timeout * tenths / 10
+  link = link_of(carries, round_trip, percent)
+  var rig = Rig.new(link, kind, Timing { timeout }, remembered.map(size => max(size, carries)))
+  rig.run(timeout * 100 + round_trip * 60)
+  expect rig.history.any(state => state.status is :settled)
+  rig.run(2h)
+  expect rig.was_never_wrong()
+}
+
+type Write { size: u16, pause: u8 }
+type Writes = List<Write> where it.size <= 6
+
+// A Sender's data may hold up its probes for any time at all, even past the limit.
+test "whatever is written, a steady link that loses nothing never has a wrong size" (
+  carries: Carries,
+  tenths: Tenths,
+  percent: Percent,
+  writes: Writes,
+) {
+  timing = Timing { search_interval: each(20s, 10m) }
+  var rig = Rig.new(link_of(carries, tenths * 100ms, percent), :sender, timing)
+  for write in writes {
+    rig.write(write.size / 4)
+    rig.run(Int(write.pause) * 1s)
+  }
+
+  rig.run(20m)
+  expect rig.was_never_wrong()
+}
+
+type Speed = Int where 300 <= it <= 3000
+
+// Each message is acknowledged far sooner than a large probe could be.
+test "small messages don't keep a slow link from settling at what it carries" (
+  carries: Carries,
+  speed: Speed,
+) {
+  var rig = Rig.new(Link { carries, speed, latency: 20ms }, :sender)
+  pause = 1s * 200 / speed
+  while rig.now < start + 15m {
+    rig.write(10)
+    rig.run(pause)
+  }
+
+  expect rig.was_never_wrong() and rig.history.any(state => state.status is :settled)
+}
