@@ -27,6 +27,8 @@
 13. No call scans a table, and one of a million 16-byte keys takes at most 256 bytes for each, however
     many have come and gone.
 14. A remembered size never takes a destination outside its range.
+15. On an unchanging link of a steady speed, which loses only what's too large and is within README.md's
+    limits, the size never falls. If the link carries the floor, it's never called `blocked`.
 
 ## Other rules
 - The floor, which the caller names, is used until a probe is acknowledged. The working size also falls
@@ -45,13 +47,17 @@
 - A complaint is ignored if its limit is below the floor, or isn't below the packet's size.
 - A complaint's limit is never used for data until a probe of that size is acknowledged. Until then a
   sender that has fallen back uses the floor.
-- The wait is a whole number of timeouts, shared by probes and data, and a change applies to what's
-  already in flight. On a path whose round trip stays under half the timeout, it's always the timeout.
+- The wait is a whole number of timeouts, and a change applies to what's already in flight. On a path
+  whose round trip stays under half the timeout, it's always the timeout.
+- A probe gets at least as long as data does. While there's a size to probe, data that's smaller than the
+  working size shortens only the wait for data, which is the one that `wait()` returns.
 - The wait grows at once to twice the latest round trip. Each faster packet brings it at least halfway
   down, and to no more than 16 of its round trips, rounded up to whole timeouts.
 - A probe's acknowledgment that comes after the probe was given up can change the wait, but not the size.
   Only one such probe and one such data packet are remembered at a time, and each is timed once. An
   acknowledgment that took 64 timeouts or more doesn't change the wait.
+- After such a late acknowledgment, however late, the next probe that's given up can't be the one that rules
+  a size out. Until then, a tiny probe that's on time doesn't change the wait.
 - When a route slows past the wait, data is resent at each wait until a late acknowledgment has been timed.
 - When a slow route turns faster and smaller at once, so that no data fits, the shrink is noticed at the
   slow route's pace. The wait comes down with the first tiny probe.
@@ -59,7 +65,7 @@
   size, unless that arrives.
 - Only a packet at least as large excuses a lost one. So on a lossy path, data of mixed sizes brings more
   checks than full packets do: about one probe for every 300 packets at 5% loss each way.
-- However bad the loss, 32 misses rule a size out.
+- However bad the loss, 32 misses rule a size out, unless acknowledgments keep coming late.
 - The working size never goes below the floor. If the floor doesn't get through and tiny probes do, the
   status is `blocked`, and data is kept and resent until the path recovers.
 - A blocked path stops being `blocked` as soon as a probe or a data packet of the floor's size arrives.

@@ -7,6 +7,10 @@
 //
 // A path that's slower than the wait looks like an outage, until a probe that was given up is
 // acknowledged after all. There's room to remember one of those, and to time it.
+//
+// On a slow link a large probe may be late where a witness is prompt. But a link keeps its packets
+// in order, so some late acknowledgment then comes before the witness's. After one of those, the
+// next loss rules nothing out, and the witness doesn't shorten the wait.
 
 must not panic
 
@@ -42,14 +46,15 @@ type Awaiting = nothing | trial | witness
 // `remembered` if the finder was given a size, and no probe has been acknowledged or lost yet.
 type Evidence = remembered | witnessed | unwitnessed
 
+// The fields, here and in Search, are in an order that needs no padding between them.
 pub type Finder {
   // When the probe that's out counts as lost. If none is out, the earliest time to send the next.
   due: MonotonicTime = MonotonicTime.distant_past(),
   next_search: MonotonicTime = MonotonicTime.distant_past(),
   given_up_sent: MonotonicTime = MonotonicTime.distant_past(),
+  last_number: u32 = 0,
   search: Search,
   loss: BackgroundLoss = BackgroundLoss.new(),
-  last_number: u32 = 0,
   awaiting: Awaiting = :nothing,
   evidence: Evidence = :witnessed,
   lost_witnesses: u8 = 0,
@@ -61,8 +66,14 @@ pub type Finder {
   // with its whole number and `given_up_sent`, it would take a Finder past 64 bytes.
   given_up_size: PacketSize? = none,
   given_up_age: u8 = 0,
+  // Whether a probe has turned out to be only late, since the last trial was given up.
+  was_late: Bool = false,
+  // The waits for data and for probes. Small packets can be much faster than a probe, so while
+  // there's a size to probe, they only shorten the first.
   stretch: Stretch = 1,
+  probe_stretch: Stretch = 1,
 }
+  claim @stretch <= @probe_stretch
   claim @lost_witnesses <= patience + max_doublings and @unexplained_losses <= max_misses
   // It keeps the range that it was made with, which a Search stays within.
   claim every pub method { @range() == (old self).range() }
@@ -92,7 +103,9 @@ pub type Finder {
     }
   }
   // Only an acknowledgment changes the wait, so no loss or outage can.
-  claim every pub method except [probe_arrived, time_packet] { @stretch == old @stretch }
+  claim every pub method except [probe_arrived, time_packet] {
+    @stretch == old @stretch and @probe_stretch == old @probe_stretch
+  }
   // Only `poll` sends a probe, and only it and `expire` count one as lost.
   claim every pub method except [poll, expire] {
     (@awaited() is none or @awaited() == (old self).awaited())
@@ -148,6 +161,8 @@ pub fn Finder.wait(self, timing: Timing = Timing {}) -> Duration {
   timing.timeout * Int(@stretch)
 }
 
+fn Finder.probe_wait(self, timing: Timing) -> Duration { timing.timeout * Int(@probe_stretch) }
+
 // Returns when to call `poll` next, unless something arrives first. It may be in the past.
 pub fn Finder.deadline(self) -> MonotonicTime {
   if @awaiting is :nothing and @search.next_size() is none { max(@due, @next_search) } else { @due }
@@ -182,7 +197,7 @@ pub fn Finder.poll(edit self, now: MonotonicTime, timing: Timing = Timing {}) ->
   @awaiting = if @search.is_repeating() and @evidence is :unwitnessed { :witness } else { :trial }
   @last_number = @last_number +% 1
   if @given_up_age < u8.max_value() { @given_up_age += 1 } else { @given_up_size = none }
-  @due = now + @wait(timing)
+  @due = now + @probe_wait(timing)
   @awaited()
 }
 
@@ -215,7 +230,11 @@ pub fn Finder.probe_arrived(edit self, probe: Probe, now: MonotonicTime, timing:
     return false
   }
 
-  @time_packet(probe.size, @due - @wait(timing), now, timing)
+  if @awaiting is :trial or not @was_late {
+    @time_packet(probe.size, @due - @probe_wait(timing), now, timing)
+    @probe_stretch = @stretch
+  }
+
   if @awaiting is :trial {
     @loss.add_losses(@search.note_arrival())
     @excuse_losses()
@@ -245,20 +264,26 @@ pub fn Finder.time_packet(
   // A fast packet halves the wait, or leaves it at the timeout.
   claim if (now - sent) * 2 < timing.timeout { @stretch <= (old @stretch + 1) / 2 }
 
-  old_wait = @wait(timing)
-  if now - sent >= old_wait {
+  if now - sent >= @wait(timing) {
     // The wait was too short, so the missing witnesses and data were neither loss nor an outage.
     @loss.take_back_losses(min(@lost_witnesses, patience))
     @forget_losses()
     @end_outage()
   }
 
-  @stretch = wait.adjust(@stretch, now - sent, timing.timeout)
-  if @awaiting is not :nothing { @due += @wait(timing) - old_wait }
+  old_wait = @probe_wait(timing)
+  stretch = wait.adjust(@stretch, now - sent, timing.timeout)
+  is_too_small = size < @size() and @search.next_size() is not none
+  @probe_stretch = if is_too_small { max(@probe_stretch, stretch) } else { stretch }
+  @stretch = stretch
+  if @awaiting is not :nothing { @due += @probe_wait(timing) - old_wait }
 
   // An earlier probe that was no larger could now only tell how slow the path used to be.
   if @given_up_size is some(earlier) and earlier <= size and @given_up_sent <= sent {
     @given_up_size = none
+
+    // This is that probe itself, or a packet that went with it and is just as late.
+    if @given_up_sent == sent { @was_late = true }
   }
 }
 
@@ -367,21 +392,30 @@ fn Finder.end_outage(edit self) {
 }
 
 // Whether to remember a probe that's being given up, in place of the one before. The older would be
-// answered first, but a smaller one is likelier to fit. In an outage the older may well be lost, so
-// each witness has a turn, which lasts for its pause. But if data has arrived since the older was
-// given up, the path was working, and that one is kept for as long as an answer could take.
+// answered first, unless a later probe has overtaken it, but a smaller one is likelier to fit. In
+// an outage the older may well be lost, so each witness has a turn, which lasts for its pause. But
+// if data has arrived since the older was given up, the path was working, and that one is kept for
+// as long as an answer could take.
 fn Finder.should_remember(self, probe: Probe, now: MonotonicTime, timing: Timing) -> Bool {
   earlier = @given_up_size else return true
   is_from_this_outage = @lost_witnesses >= patience and @given_up_age <= @lost_witnesses
   probe.size < earlier
+    or @evidence is :witnessed
     or is_from_this_outage
     or now - @given_up_sent >= timing.timeout * max_stretch
 }
 
 fn Finder.give_up(edit self, now: MonotonicTime, timing: Timing) {
+  // After a late acknowledgment, the next loss neither lowers the size nor rules one out.
+  claim if old @was_late {
+    @size() == (old self).size()
+      and @search.limit == old @search.limit
+      and @search.floor == old @search.floor
+  }
+
   if @awaited() is some(probe) and @should_remember(probe, now, timing) {
     @given_up_size = probe.size
-    @given_up_sent = @due - @wait(timing)
+    @given_up_sent = @due - @probe_wait(timing)
     @given_up_age = 0
   }
 
@@ -389,7 +423,9 @@ fn Finder.give_up(edit self, now: MonotonicTime, timing: Timing) {
     :nothing => {}
     :trial => {
       was_checking = @search.is_checking()
-      @search.note_miss(@loss.misses_needed())
+      misses_needed = @loss.misses_needed()
+      if not (@was_late and @search.is_last_try(misses_needed)) { @search.note_miss(misses_needed) }
+      @was_late = false
       if was_checking and not @search.is_checking() { @forget_losses() }  // They didn't fit.
       @evidence = :unwitnessed
     }

@@ -624,3 +624,24 @@ test "once a remembered size has been probed, a full packet ends a check as usua
   for news in [News.lost_run, News.full_packet] { rig.hear(news) }
   expect rig.finder.status() == :settled and rig.run(8m, 1392) == []
 }
+
+// The first check really is lost, and mustn't keep the second from being timed.
+test "after a late acknowledgment, it takes one more try to rule a size out" {
+  var rig = settled_at(1472)
+  rig.lose_data(3, 1472)
+  expect rig.run(1500ms, 1300) == [1472, 32, 1472]
+  overdue = try rig.finder.awaited()
+  witness = try rig.next_probe()
+  expect not rig.answer(overdue) and rig.answer(witness) and rig.finder.wait() == 2s
+  expect rig.run(1m, 1300)[..4] == [1472, 32, 1472, 1336]
+}
+
+test "small data doesn't shorten a probe's wait, and a full packet does" {
+  var rig = Rig {}
+  rig.finder.time_packet(1200, rig.now, rig.now + 5s, Timing {})
+  _ = rig.next_probe()
+  for (size, wait) in [(1199, 10s), (1200, 1s)] {
+    rig.finder.time_packet(u16(size), rig.now, rig.now + 40ms, Timing {})
+    expect rig.finder.wait() == 1s and rig.finder.deadline() == rig.now + wait
+  }
+}

@@ -29,12 +29,12 @@ pub type Search {
   pub readonly size: PacketSize,
   // The largest size that hasn't been ruled out.
   pub readonly limit: PacketSize,
-  // The smallest larger size that's under suspicion, and how many probes of it have been lost in a
-  // row.
+  // The smallest larger size that's under suspicion.
   pub readonly suspect: PacketSize? = none,
-  pub readonly misses: u8 = 0,
   // The suspect before this one, which bounds the search again if this one is cleared.
   earlier_suspect: PacketSize? = none,
+  // How many probes of the suspect have been lost in a row.
+  pub readonly misses: u8 = 0,
   // The check of the working size, and how many of its probes have been lost in a row.
   pub readonly check: Check = :unneeded,
   pub readonly strikes: u8 = 0,
@@ -80,6 +80,11 @@ pub fn Search.is_checking(self) -> Bool { @check is :running }
 // Whether the last probe of the next size was lost.
 pub fn Search.is_repeating(self) -> Bool {
   if @is_checking() { @strikes > 0 } else { @next_size() == @suspect and @misses > 0 }
+}
+
+// Whether losing the next probe would rule its size out.
+pub fn Search.is_last_try(self, misses_needed: u8) -> Bool {
+  @is_repeating() and (if @is_checking() { @strikes } else { @misses }) + 1 >= misses_needed
 }
 
 // Records that a probe of the next size was acknowledged. Returns how many earlier losses that
