@@ -245,3 +245,28 @@ test "small messages don't keep a slow link from settling at what it carries" (
 
   expect rig.was_never_wrong() and rig.history.any(state => state.status is :settled)
 }
+
+// Returns a Sender that has settled at 1472 on this link, which then carries what it says.
+fn shrunken(link: Link) -> Rig {
+  var rig = Rig.new(Link { ..link, carries: 1472 }, :sender)
+  rig.run(1m)
+  expect rig.is_settled_at(1472)
+  rig.link = link
+  rig
+}
+
+test "behind a short queue, a shrink doesn't stall the stream" {
+  (link, arrives_in) = each(
+    (Link { carries: 1300, speed: 125_000, latency: 5ms, holds: 32 }, 1m),
+    (Link { carries: 1300, speed: 125_000, latency: 5ms, holds: 8 }, 1m),
+    (Link { carries: 1300, speed: 125_000, latency: 5ms, holds: 64 }, 10s),
+    (Link { carries: 1300, speed: 32_000, latency: 40ms, holds: 16 }, 2m),
+  )
+
+  var rig = shrunken(link)
+  rig.write(100_000)
+  rig.run(arrives_in)
+  expect rig.output == stream(100_000)
+  rig.run(4m - arrives_in)
+  expect rig.is_settled_at(1300)
+}
