@@ -1,6 +1,8 @@
 // Runs a Sender, a Finder or a table's destination over a link that has a speed and a queue, which
 // a Route doesn't. It polls exactly at each deadline, and after each acknowledgment.
 
+import random
+
 import ./core/wire
 import ./pathsize { Finder, Options, Probe, Receiver, Sender, Status, Table, TableOptions, Timing }
 
@@ -33,6 +35,7 @@ type Rig {
   departures: Deque<MonotonicTime> = Deque(),
   // What has got through, and when it's acknowledged.
   delivered: Deque<(MonotonicTime, Message)> = Deque(),
+  written: List<u8> = [],
   output: List<u8> = [],
   probe_times: List<MonotonicTime> = [],
   // Each change of the client's size or status.
@@ -174,10 +177,11 @@ test "a fast path with no queue takes as few probes as ever" {
   expect rig.is_settled_at(carries) and rig.probe_times.size == probes
 }
 
-fn stream(size: Int) -> List<u8> { List.filled_by(size, i => u8(i % 251)) }
-
 fn Rig.write(edit self, size: Int) {
-  if edit @client is :sender(sender) { sender.write(stream(size)) }
+  var rng = random.new(@written.size)
+  bytes = rng.bytes(size)
+  if edit @client is :sender(sender) { sender.write(bytes) }
+  @written.extend(bytes)
 }
 
 type Carries = Int where 1200 <= it <= 1472
@@ -266,7 +270,44 @@ test "behind a short queue, a shrink doesn't stall the stream" {
   var rig = shrunken(link)
   rig.write(100_000)
   rig.run(arrives_in)
-  expect rig.output == stream(100_000)
+  expect rig.output == rig.written
   rig.run(4m - arrives_in)
   expect rig.is_settled_at(1300)
+}
+
+type Holds = Int where 1 <= it <= 64
+type Doublings = Int where 0 <= it <= 8
+type Latency = Int where 1 <= it <= 200
+type Burst { size: u16, pause_ms: u8 }
+type Bursts = List<Burst> where it.size <= 8
+
+fn Rig.write_bursts(edit self, bursts: Bursts) {
+  for burst in bursts {
+    @write(burst.size / 4)
+    @run(Int(burst.pause_ms) * 1ms)
+  }
+}
+
+// Each burst is resent at its own times, and some may be on their way when the path shrinks.
+test "however its own data fills a short queue, a sender notices a shrink" (
+  carries: Carries,
+  holds: Holds,
+  doublings: Doublings,
+  latency_ms: Latency,
+  before: Bursts,
+  after: Bursts,
+) {
+  set_time_limit(120s)
+  speed = 4000 << doublings
+  var rig = shrunken(Link { carries: 1472, speed, latency: latency_ms * 1ms, holds })
+  rig.write_bursts(before)
+  rig.link.carries = carries
+  rig.write_bursts(after)
+  rig.write(3000)  // Only full packets can show that the path has shrunk.
+
+  time_to_drain = 1s * holds * 1472 / speed
+  rig.run(5m + time_to_drain * 40)
+  expect rig.output == rig.written and rig.state().size <= carries
+  rig.run(11m + time_to_drain * 40)
+  expect rig.history.last_where(state => state.status is :settled)?.size == carries
 }
