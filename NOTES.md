@@ -14,7 +14,8 @@
    byte only if the receiver has it.
 5. No data packet is larger than the working size.
 6. When the path's limit shrinks, even silently, to no less than the floor, my data gets moving again.
-   That holds even if the new route is also slower, with a round trip of less than 64 timeouts.
+   That holds even if the new route is also slower, with a round trip of less than 64 timeouts, and even
+   behind a short queue that my own data fills.
 7. Finding the size takes few probes, and a small record for each destination. A Finder takes at most
    64 bytes, and no heap.
 8. An acknowledgment of a packet that was never sent, or with the wrong token, never changes the wait.
@@ -75,6 +76,9 @@
   ten minutes later by default. So even a path that carries the ceiling gets one probe in each interval.
 - On a dead path, probing slows to one tiny probe in every 64 timeouts and one wait, until a probe or
   any data arrives. Data is resent at every wait.
+- If a tiny probe goes missing while the size is in doubt and data is queued, a Sender resends in *rounds*
+  until the doubt ends. When the oldest packet is overdue, all that's in flight is resent, however recent.
+  A probe that falls due between rounds goes at the head of the next, up to one wait later.
 - Bytes whose acknowledgment was lost may cross the wire twice. The receiver passes them on once.
 - A receiver spends at most 1 MiB, by default, on pieces that come early, and doesn't acknowledge any
   that it has no room for.

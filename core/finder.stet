@@ -368,6 +368,9 @@ pub fn Finder.is_plausible(self, size: u16, limit: Int) -> Bool {
 // Whether the working size is due a check, for any reason.
 internal fn Finder.is_in_doubt(self) -> Bool { @search.is_in_doubt() }
 
+// Whether a witness has been given up, and nothing has arrived since.
+internal fn Finder.has_lost_witness(self) -> Bool { @lost_witnesses > 0 }
+
 // Whether more data has been lost than luck would explain. Further losses aren't counted until the
 // run is excused or forgotten, so arrivals aren't either, or the path would look cleaner than it
 // is.

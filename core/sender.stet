@@ -1,4 +1,9 @@
 // Sends a stream to one destination, in packets of the size that its Finder has found.
+//
+// After a shrink, a whole window is lost and resent at every wait. That can fill a short queue just
+// before each witness is due, so that the shrink looks like an outage. So once a witness goes
+// missing, the sender works in *rounds*. All the data is resent together, which gives the queue a
+// whole wait to drain, and a probe that has come due goes just ahead of it.
 
 must only panic explicitly
 
@@ -20,6 +25,8 @@ pub type Sender {
   window: Size,
   finder: Finder,
   internal readonly outbox: Outbox = Outbox.new(),
+  // This lasts until the working size is no longer in doubt.
+  is_in_rounds: Bool = false,
   // The header of every packet that `poll` has returned.
   sent: ProofOnly<List<Header>> = proof_only([]),
 }
@@ -72,7 +79,13 @@ pub fn Sender.write(edit self, bytes: [u8]) {
 // Returns when to call `poll` next, unless something arrives or is written first. It may be in the
 // past.
 pub fn Sender.deadline(self) -> MonotonicTime {
-  min(@finder.deadline(), @outbox.deadline(@window, @wait()))
+  min(@probe_deadline(), @outbox.deadline(@window, @wait()))
+}
+
+// Returns when to poll the finder, unless a round begins first. If none does in a whole wait, no
+// data is being lost.
+fn Sender.probe_deadline(self) -> MonotonicTime {
+  @finder.deadline() + if @is_in_rounds and @finder.is_in_doubt() { @wait() } else { 0s }
 }
 
 // Replaces `packet` with the next one to send, or returns false if there's none for now. Call it
@@ -102,18 +115,25 @@ pub fn Sender.poll(edit self, now: MonotonicTime, edit packet: List<u8>) -> Bool
     (old @finder).is_overdue(now) and (old @finder).strikes() >= 2
   }
 
-  while @outbox.next_outcome(now, @wait()) is some(outcome) {
+  var is_new_round = false
+  while @outbox.next_outcome(now, if is_new_round { 0s } else { @wait() }) is some(outcome) {
     invariant if @finder.is_overdue(now) { (old @finder).is_overdue(now) }
     invariant @finder.strikes() <= (old @finder).strikes() and @size() == (old self).size()
 
     match outcome {
       :arrived(size) => @finder.data_arrived(u16(header_size + size))
-      :lost(size) => @finder.data_lost(u16(header_size + size))
+      :lost(size) => {
+        @finder.data_lost(u16(header_size + size))
+        is_new_round = @is_in_rounds
+      }
     }
   }
 
+  @is_in_rounds =
+    @finder.is_in_doubt() and (@is_in_rounds or (@finder.has_lost_witness() and @queued() > 0))
+
   packet.clear()
-  if @finder.poll(now, @timing) is some(probe) {
+  if (is_new_round or now >= @probe_deadline()) and @finder.poll(now, @timing) is some(probe) {
     packet.extend(probe_header(@token, probe).encode())
     packet.grow_to(probe.size, 0)
     @sent = proof_only(@sent + [probe_header(@token, probe)])

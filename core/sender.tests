@@ -206,3 +206,19 @@ test "a piece that really was lost doesn't keep later ones from being timed" {
   _ = sender.deliver(third[1..], 3200ms)
   expect sender.wait() == 3s
 }
+
+test "once a witness is lost, all data is resent together, just behind the next probe" {
+  var sender = at_ceiling()
+  sender.write(stream(10 * 1449))
+  for second in 0..=3 { _ = sender.flush(second * 1s) }
+  sender.write(stream(1449))
+  expect sizes_of(sender.flush(3500ms)) == [1472]
+  witness = sender.flush(4s)
+  expect sizes_of(witness) == [32] + List.filled(11, 1472)
+
+  // The next check follows the witness's answer at once, so its wait ends between two rounds.
+  _ = sender.deliver(witness[..1], 4005ms)
+  expect sizes_of(sender.flush(4005ms)) == [1472] and sender.flush(5s).size == 11
+  expect sender.deadline() == start + 6s and sender.flush(5005ms) == []
+  expect sizes_of(sender.flush(6s)) == sizes_of(witness)
+}
