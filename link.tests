@@ -311,3 +311,10 @@ test "however its own data fills a short queue, a sender notices a shrink" (
   rig.run(11m + time_to_drain * 40)
   expect rig.history.last_where(state => state.status is :settled)?.size == carries
 }
+
+test "checks don't take the only place in a queue from the data" {
+  var rig = shrunken(Link { carries: each(1300, 1472), speed: 125_000, latency: 5ms, holds: 1 })
+  rig.write(each(60_000, 100_000))
+  rig.run(3m)
+  expect rig.output == rig.written
+}
