@@ -76,6 +76,7 @@
   ten minutes later by default. So even a path that carries the ceiling gets one probe in each interval.
 - On a dead path, probing slows to one tiny probe in every 64 timeouts and one wait, until a probe or
   any data arrives. Data is resent at every wait.
+- When lost data brings a check, the first packet is resent ahead of the check's probe.
 - If a tiny probe goes missing while the size is in doubt and data is queued, a Sender resends in *rounds*
   until the doubt ends. When the oldest packet is overdue, all that's in flight is resent, however recent.
   A probe that falls due between rounds goes at the head of the next, up to one wait later.

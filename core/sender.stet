@@ -115,6 +115,7 @@ pub fn Sender.poll(edit self, now: MonotonicTime, edit packet: List<u8>) -> Bool
     (old @finder).is_overdue(now) and (old @finder).strikes() >= 2
   }
 
+  was_in_doubt = @finder.is_in_doubt()
   var is_new_round = false
   while @outbox.next_outcome(now, if is_new_round { 0s } else { @wait() }) is some(outcome) {
     invariant if @finder.is_overdue(now) { (old @finder).is_overdue(now) }
@@ -132,15 +133,20 @@ pub fn Sender.poll(edit self, now: MonotonicTime, edit packet: List<u8>) -> Bool
   @is_in_rounds =
     @finder.is_in_doubt() and (@is_in_rounds or (@finder.has_lost_witness() and @queued() > 0))
 
+  // Each lost window brings a check. If that always went first, it could take a queue's only place.
+  is_new_doubt = @finder.is_in_doubt() and not was_in_doubt
+  first = if is_new_doubt { @outbox.cut(@size() - header_size, @window, now) } else { none }
+  is_probes_turn = first is none and (is_new_round or now >= @probe_deadline())
+
   packet.clear()
-  if (is_new_round or now >= @probe_deadline()) and @finder.poll(now, @timing) is some(probe) {
+  if is_probes_turn and @finder.poll(now, @timing) is some(probe) {
     packet.extend(probe_header(@token, probe).encode())
     packet.grow_to(probe.size, 0)
     @sent = proof_only(@sent + [probe_header(@token, probe)])
     return true
   }
 
-  piece = @outbox.cut(@size() - header_size, @window, now) else return false
+  piece = first else @outbox.cut(@size() - header_size, @window, now) else return false
   packet.extend(piece_header(@token, piece).encode())
   packet.extend(@outbox.buffer.slice(piece.offset, piece.offset + piece.size))
   @sent = proof_only(@sent + [piece_header(@token, piece)])
