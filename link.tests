@@ -318,3 +318,17 @@ test "checks don't take the only place in a queue from the data" {
   rig.run(3m)
   expect rig.output == rig.written
 }
+
+type LinkSeconds = Int where 1 <= it <= 20
+
+// What's written takes the link so many seconds to send, and is resent in every one of them.
+test "however its own data piles up in a long queue, a sender notices a shrink" (
+  speed: Speed,
+  seconds: LinkSeconds,
+) {
+  set_time_limit(120s)
+  var rig = shrunken(Link { carries: 1300, speed, latency: 20ms })
+  rig.write(1449 + speed * seconds)
+  rig.run(2h)
+  expect rig.output == rig.written and rig.state().size == 1300
+}
