@@ -55,7 +55,8 @@
 - The wait grows at once to twice the latest round trip. Each faster packet brings it at least halfway
   down, and to no more than 16 of its round trips, rounded up to whole timeouts.
 - A probe's acknowledgment that comes after the probe was given up can change the wait, but not the size.
-  Only one such probe and one such data packet are remembered at a time, and each is timed once. An
+  Only one such probe and one such data packet are remembered at a time, and each is timed once. A Sender
+  also remembers the first tiny probe of an outage, and times it to within a timeout. An
   acknowledgment that took 64 timeouts or more doesn't change the wait.
 - After such a late acknowledgment, however late, the next probe that's given up can't be the one that rules
   a size out. Until then, a tiny probe that's on time doesn't change the wait.

@@ -4,12 +4,16 @@
 // before each witness is due, so that the shrink looks like an outage. So once a witness goes
 // missing, the sender works in *rounds*. All the data is resent together, which gives the queue a
 // whole wait to drain, and a probe that has come due goes just ahead of it.
+//
+// A long queue has the opposite trouble. It grows with each resent window, so every witness takes
+// longer than the last, and the finder has moved on from each before it's answered. So the sender
+// remembers the first, whose acknowledgment then lengthens the wait and lets the queue drain.
 
 must only panic explicitly
 
 import ./finder { Finder, Probe, Status, Timing }
 import ./outbox { Outbox, Piece }
-import ./sizes { PacketSize, SizeRange }
+import ./sizes { PacketSize, SizeRange, min_size }
 import ./wire { Header, header_size }
 
 pub data Options {
@@ -25,6 +29,10 @@ pub type Sender {
   window: Size,
   finder: Finder,
   internal readonly outbox: Outbox = Outbox.new(),
+  // The first witness since anything arrived, and the `tick` that it was sent in. A whole time
+  // would take a Sender past 256 bytes.
+  first_witness: u32 = 0,
+  first_witness_tick: u16 = 0,
   // This lasts until the working size is no longer in doubt.
   is_in_rounds: Bool = false,
   // The header of every packet that `poll` has returned.
@@ -32,6 +40,9 @@ pub type Sender {
 }
   claim if @finder.awaited() is some(probe) { @sent.has(probe_header(@token, probe)) }
   claim if @finder.given_up() is some(probe) { @sent.has(probe_header(@token, probe)) }
+  claim if @finder.has_lost_witness() or @finder.awaited()?.size == min_size {
+    @sent.has(probe_header(@token, Probe { number: @first_witness, size: min_size }))
+  }
   claim every piece: Piece {
     if @outbox.remembers(piece) { @sent.has(piece_header(@token, piece)) }
   }
@@ -140,6 +151,11 @@ pub fn Sender.poll(edit self, now: MonotonicTime, edit packet: List<u8>) -> Bool
 
   packet.clear()
   if is_probes_turn and @finder.poll(now, @timing) is some(probe) {
+    if probe.size == min_size and not @finder.has_lost_witness() {
+      @first_witness = probe.number
+      @first_witness_tick = @tick(now)
+    }
+
     packet.extend(probe_header(@token, probe).encode())
     packet.grow_to(probe.size, 0)
     @sent = proof_only(@sent + [probe_header(@token, probe)])
@@ -187,7 +203,13 @@ pub fn Sender.receive(edit self, packet: [u8], now: MonotonicTime) {
 
   match header.kind {
     :probe_ack => if PacketSize.of(header.size) is some(size) {
-      _ = @finder.probe_arrived(Probe { number: header.number, size }, now, @timing)
+      probe = Probe { number: header.number, size }
+      if @is_forgotten_witness(probe) {
+        round_trip = @timing.timeout * Int(@tick(now) -% @first_witness_tick)
+        @finder.time_packet(size, now - round_trip, now, @timing)
+      }
+
+      _ = @finder.probe_arrived(probe, now, @timing)
     }
     :payload_ack => if header.offset <= @outbox.sent_to {
       if @outbox.take_send_time(header.number, Int(header.size) - header_size) is some(sent) {
@@ -199,6 +221,18 @@ pub fn Sender.receive(edit self, packet: [u8], now: MonotonicTime) {
     }
     :payload | :probe => {}
   }
+}
+
+// Whether this is the first witness of an outage that hasn't ended, and the finder won't time it.
+fn Sender.is_forgotten_witness(self, probe: Probe) -> Bool {
+  probe == Probe { number: @first_witness, size: min_size }
+    and @finder.has_lost_witness()
+    and @finder.given_up() != probe
+}
+
+// Returns the time in whole timeouts, which wraps around long after any wait has ended.
+fn Sender.tick(self, now: MonotonicTime) -> u16 {
+  u16.wrap((now - MonotonicTime.distant_past()) / @timing.timeout)
 }
 
 // Handles a complaint, such as ICMP's "packet too big", that a hop can only carry `limit` bytes.
