@@ -446,3 +446,23 @@ test "a route that was slow but lost nothing seems hardly more lossy than an unu
   expect slowed.carries(size, 5m)
   expect try slowed.misses_before_fallback() <= 1 + try unused.misses_before_fallback()
 }
+
+fn jittery(window: Size) -> Simulation {
+  var simulation =
+    Simulation.new(Route { hops: [Hop { limit: 1472 }], jitter: 1ms }, 1, Options { window })
+  simulation.run(1m)
+  simulation
+}
+
+test "a large window doesn't slow a transfer whose packets overtake each other" {
+  set_time_limit(120s)
+  var simulation = jittery(each(1, 2, 4, 16) << 20)
+  expect simulation.carries(10_000_000, 30s) and simulation.data_count <= 70_000
+}
+
+test "a window that the receiver has room for sends each packet once" {
+  set_time_limit(120s)
+  (window, span) = each((64 << 10, 7s), (512 << 10, 1s))
+  var simulation = jittery(window)
+  expect simulation.carries(10_000_000, span) and simulation.data_count == 6902
+}
