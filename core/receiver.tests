@@ -1,3 +1,5 @@
+import random
+
 import ./wire { Kind }
 
 const token = 77
@@ -54,5 +56,30 @@ test "overlapping pieces in any order give each byte once" (cuts: List<(Position
     seen[min(a, b)..max(a, b)].fill(true)
     gap = try seen.find(false)
     expect output.utf8() == alphabet[..gap] and wire.decode(reply)?.offset == gap
+  }
+}
+
+type PieceSize = Int where 9 <= it <= 1449
+type Room = Int where 0 <= it <= 40
+type Count = Int where 1 <= it <= 300
+
+// In each round, every piece that hasn't been acknowledged is sent, in any order.
+test "however much is sent at once, each round passes on as much as there's room to hold" (
+  size: PieceSize,
+  room: Room,
+  count: Count,
+  seed: Int,
+) {
+  var receiver = Receiver.new(token, room * (size + piece_overhead)), output = List<u8>()
+  var rng = random.new(seed), unanswered = List.filled_by(count, i => i * size)
+  while receiver.received < count * size {
+    before = receiver.received
+    rng.shuffle(edit unanswered)
+    unanswered.retain(offset => {
+      header = Header { kind: :payload, size: u16(header_size + size), number: 0, token, offset }
+      receiver.receive(concat([header.encode(), List.filled(size, u8(0))]), edit output) is none
+    })
+
+    expect receiver.received >= min(before + (room + 1) * size, count * size)
   }
 }
