@@ -3,6 +3,7 @@
 
 must only panic explicitly
 
+import ./sizes { min_size }
 import ./wire { Header, header_size }
 
 // About what it costs to hold a piece, apart from its bytes.
@@ -114,6 +115,7 @@ fn Receiver.accept(edit self, offset: Size, bytes: [u8], edit output: List<u8>) 
   if offset + bytes.size > max_offset { return false }
   if offset > @received {
     if @held + bytes.size + piece_overhead > @max_held { return false }
+    if not @is_within_reach(offset, bytes.size) { return false }
     @held += bytes.size + piece_overhead
     @early.push(Early { offset, bytes }, comes_first)
     return true
@@ -127,6 +129,16 @@ fn Receiver.accept(edit self, offset: Size, bytes: [u8], edit output: List<u8>) 
   }
 
   true
+}
+
+// Whether there would be room for all the pieces up to this early one. Otherwise pieces from far
+// ahead could fill the memory, and leave none for the near ones that would free it.
+fn Receiver.is_within_reach(self, offset: Size, size: Size) -> Bool {
+  // The missing pieces are taken to be as large as the rest, on average, and no smaller than any
+  // sender's full ones.
+  mean_cost = (@held + size + piece_overhead) / (@early.unordered().size + 1)
+  typical = max(mean_cost - piece_overhead, min_size - header_size)
+  (offset - @received) / typical <= @max_held / (typical + piece_overhead)
 }
 
 // Appends the part of a piece that hasn't been passed on already.

@@ -83,3 +83,9 @@ test "however much is sent at once, each round passes on as much as there's room
     expect receiver.received >= min(before + (room + 1) * size, count * size)
   }
 }
+
+test "by default, even a tiny piece is held from the far end of a window" {
+  var receiver = Receiver.new(token), output = List<u8>()
+  header = Header { kind: :payload, size: header_size + 1, number: 0, token, offset: 64 * 1024 }
+  expect receiver.receive(concat([header.encode(), "a"]), edit output) is not none
+}
