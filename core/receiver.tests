@@ -63,13 +63,14 @@ type PieceSize = Int where 9 <= it <= 1449
 type Room = Int where 0 <= it <= 40
 type Count = Int where 1 <= it <= 300
 
-// In each round, every piece that hasn't been acknowledged is sent, in any order.
+// In each round, every piece that hasn't been acknowledged is sent, in any order, once or twice.
 test "however much is sent at once, each round passes on as much as there's room to hold" (
   size: PieceSize,
   room: Room,
   count: Count,
   seed: Int,
 ) {
+  duplication = each(0.0, 0.3)
   var receiver = Receiver.new(token, room * (size + piece_overhead)), output = List<u8>()
   var rng = random.new(seed), unanswered = List.filled_by(count, i => i * size)
   while receiver.received < count * size {
@@ -77,7 +78,9 @@ test "however much is sent at once, each round passes on as much as there's room
     rng.shuffle(edit unanswered)
     unanswered.retain(offset => {
       header = Header { kind: :payload, size: u16(header_size + size), number: 0, token, offset }
-      receiver.receive(concat([header.encode(), List.filled(size, u8(0))]), edit output) is none
+      packet = concat([header.encode(), List.filled(size, u8(0))])
+      if rng.chance(duplication) { _ = receiver.receive(packet, edit output) }
+      receiver.receive(packet, edit output) is none
     })
 
     expect receiver.received >= min(before + (room + 1) * size, count * size)
