@@ -84,7 +84,8 @@
 - Bytes whose acknowledgment was lost may cross the wire twice. The receiver passes them on once.
 - A receiver spends at most 1 MiB, by default, on pieces that come early, and doesn't acknowledge any
   that it has no room for. Nor does it take one that's so far ahead that there would be no room for those
-  before it, judging by the average size of what it holds.
+  before it, judging by the average size of what it holds. A copy of a piece that it holds is
+  acknowledged again, and takes no room.
 
 ### With a remembered size
 - By rule 1, it isn't used until a probe of it is acknowledged. Until then the size is the floor, and the

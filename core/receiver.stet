@@ -7,7 +7,7 @@ import ./sizes { min_size }
 import ./wire { Header, header_size }
 
 // About what it costs to hold a piece, apart from its bytes.
-const piece_overhead = 64
+const piece_overhead = 96
 
 // The largest Size, which no sender's stream can pass.
 const max_offset = 1 << 56
@@ -20,6 +20,8 @@ pub type Receiver {
   // How many bytes of the stream have been passed on.
   pub readonly received: Size = 0,
   early: Heap<Early> = Heap(),
+  // The offset and size of each early piece, so that a copy of one takes no more room.
+  cuts: Set<(Int, Int)> = Set(),
   held: Size = 0,
   max_held: Size,
 }
@@ -28,6 +30,9 @@ pub type Receiver {
   claim every piece in @early.unordered() { piece.offset + piece.bytes.size <= max_offset }
   // A piece is held only while there's a gap before it.
   claim every piece in @early.unordered() { piece.offset > @received }
+  claim every cut in @cuts {
+    any piece in @early.unordered() { cut == (piece.offset, piece.bytes.size) }
+  }
   claim is_heap(@early.items(), comes_first)
   // No byte is dropped once it has been taken in.
   claim every method {
@@ -114,16 +119,19 @@ fn Receiver.accept(edit self, offset: Size, bytes: [u8], edit output: List<u8>) 
 
   if offset + bytes.size > max_offset { return false }
   if offset > @received {
+    if @cuts.has((offset, bytes.size)) { return true }
     if @held + bytes.size + piece_overhead > @max_held { return false }
     if not @is_within_reach(offset, bytes.size) { return false }
     @held += bytes.size + piece_overhead
     @early.push(Early { offset, bytes }, comes_first)
+    @cuts.add((offset, bytes.size))
     return true
   }
 
   pass_on(edit @received, offset, bytes, edit output)
   while @early.peek() is some(next) and next.offset <= @received {
     piece = @early.pop(comes_first) else panic("the heap has a first piece")
+    @cuts.swap_remove((piece.offset, piece.bytes.size))
     @held -= piece.bytes.size + piece_overhead
     pass_on(edit @received, piece.offset, piece.bytes, edit output)
   }
