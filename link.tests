@@ -332,3 +332,23 @@ test "however its own data piles up in a long queue, a sender notices a shrink" 
   rig.run(2h)
   expect rig.output == rig.written and rig.state().size == 1300
 }
+
+// Returns how long each search rested before the next probe, or has rested so far.
+fn Rig.rests(self) -> List<Duration> {
+  ends = @history.filter(state => state.status is :settled).map(state => state.since)
+  ends.map(end => (@probe_times.first_where(time => time >= end) else @now) - end)
+}
+
+test "a search settles and rests, though the interval is no longer than the wait" {
+  (carries, latency, timing, settles_in) = each(
+    (1400, 30s, Timing { search_interval: 1m }, 30m),
+    (1400, 40ms, Timing { timeout: 15s, search_interval: 15s }, 5m),
+    (1472, 30s, Timing { search_interval: 15s }, 10m),
+  )
+
+  var rig = Rig.new(Link { carries, latency }, each(Kind.all), timing)
+  rig.run(settles_in)
+  expect rig.history.any(state => state.status is :settled) and rig.was_never_wrong()
+  rig.run(timing.search_interval)
+  expect rig.rests()[0] >= timing.search_interval
+}
