@@ -352,3 +352,21 @@ test "a search settles and rests, though the interval is no longer than the wait
   rig.run(timing.search_interval)
   expect rig.rests()[0] >= timing.search_interval
 }
+
+type IntervalTenths = Int where 1 <= it <= 1000
+
+test "whatever the interval and the link, each search ends, and then rests for just that long" (
+  carries: Carries,
+  tenths: Tenths,
+  percent: Percent,
+  interval: IntervalTenths,
+  kind: Kind,
+  remembered: Carries?,
+) {
+  timing = Timing { search_interval: interval * 100ms }
+  link = link_of(if each(true, false) { carries } else { 1472 }, tenths * 100ms, percent)
+  var rig = Rig.new(link, kind, timing, remembered)
+  rig.run(10m + tenths * 10s)
+  rests = rig.rests()
+  expect rests.size >= 3 and rests[..rests.size - 1].all(rest => rest == timing.search_interval)
+}

@@ -645,3 +645,37 @@ test "small data doesn't shorten a probe's wait, and a full packet does" {
     expect rig.finder.wait() == 1s and rig.finder.deadline() == rig.now + wait
   }
 }
+
+type Ending = answer | give_up | complaint | full_packet | lost_run
+type Moves = List<(Ending, Tenths)>
+type Tenths = Int where 0 <= it <= 9
+type Width = u16 where it <= 3
+
+// The range is narrow, so that searches often end.
+test "however a search ends, the next is at least an interval later, and at most a wait more" (
+  moves: Moves,
+  width: Width,
+) {
+  timing = Timing { search_interval: each(500ms, 1m) }
+  var finder = Finder.new(SizeRange { ceiling: 1200 + width })
+  var now = MonotonicTime.distant_past()
+  for (ending, tenths) in moves {
+    now = max(now, finder.deadline())
+    probe = finder.poll(now, timing) else continue
+    now += tenths * 100ms
+    match ending {
+      :answer => _ = finder.probe_arrived(probe, now, timing)
+      :give_up => now = finder.deadline()
+      :complaint => _ = finder.probe_refused(probe, Int(probe.size) - 1)
+      :full_packet => finder.data_arrived(finder.size())
+      :lost_run => for _ in 0..max_misses { finder.data_lost(finder.size()) }
+    }
+
+    if finder.awaited() is not none { now = finder.deadline() }
+    finder.expire(now, timing)
+    if finder.search.next_size() is none {
+      rest = finder.deadline() - now
+      expect timing.search_interval <= rest <= timing.search_interval + finder.wait(timing)
+    }
+  }
+}
