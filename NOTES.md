@@ -73,6 +73,9 @@
 - A blocked path stops being `blocked` as soon as a probe or a data packet of the floor's size arrives.
   With no data to send, the floor is tried again once in each search interval.
 - A search that finds nothing above the floor probes the floor too, before it settles there.
+- A search rests for the search interval from when it ends. If a complaint or data ends it, that's counted
+  from when its last probe's wait would have ended. A check that lost data brings while it rests doesn't put
+  the next search off.
 - With no full packets to lose, a sender notices that its path has shrunk only at its next search, up to
   ten minutes later by default. So even a path that carries the ceiling gets one probe in each interval.
 - On a dead path, probing slows to one tiny probe in every 64 timeouts and one wait, until a probe or
@@ -90,8 +93,8 @@
 ### With a remembered size
 - By rule 1, it isn't used until a probe of it is acknowledged. Until then the size is the floor, and the
   status is `searching`.
-- A remembered size that equals the floor gets its one probe too, whatever data arrives first. The search
-  interval is counted from when the probe is sent.
+- A remembered size that equals the floor gets its one probe too, whatever data arrives first. It then rests
+  as a search does.
 - If that probe is lost, the sizes up to the remembered one are searched as usual. Larger ones wait for the
   periodic search, or for a blocked path to recover.
 - It doesn't change a destination's place in line, or make it urgent.

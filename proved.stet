@@ -40,7 +40,7 @@ pub fn count_lost_probes(edit finder: Finder, events: [Event]) -> Int {
 }
 
 // If a remembered size's probe is answered, that one probe settles a new finder there, and no other
-// is due until one search interval after it was sent.
+// is due until one search interval after that answer.
 pub fn resume_unchanged_path(
   range: SizeRange,
   remembered: Int,
@@ -51,7 +51,7 @@ pub fn resume_unchanged_path(
   require remembered >= range.floor
 
   claim result.status() is :settled and result.size() == min(remembered, range.ceiling)
-  claim result.deadline() == sent + timing.search_interval
+  claim result.deadline() == answered + timing.search_interval
 
   var finder = Finder.new(range, remembered)
   if finder.poll(sent, timing) is some(probe) { _ = finder.probe_arrived(probe, answered, timing) }

@@ -189,21 +189,20 @@ pub fn Finder.poll(edit self, now: MonotonicTime, timing: Timing = Timing {}) ->
   @give_up(now, timing)
   if now < @deadline() { return none }
 
-  // Checking a size that has worked doesn't put off the next search.
-  is_check = @search.is_checking() and @search.floor is :carried
-  if not is_check { @next_search = now + timing.search_interval }
   if @search.next_size() is none { @search.reopen() }
 
   @awaiting = if @search.is_repeating() and @evidence is :unwitnessed { :witness } else { :trial }
   @last_number = @last_number +% 1
   if @given_up_age < u8.max_value() { @given_up_age += 1 } else { @given_up_size = none }
   @due = now + @probe_wait(timing)
+  @plan_rest(@due, timing)
   @awaited()
 }
 
 // Gives up on a probe that's overdue, as `poll` does, but doesn't send the next.
 internal fn Finder.expire(edit self, now: MonotonicTime, timing: Timing) {
   claim if (old self).is_overdue(now) { @awaited() is none } else { identical(self, old self) }
+  claim @rests_if_ended(old self, now, timing)
   claim if @given_up() is some(probe) {
     (old self).given_up() == probe or (old self).awaited() == probe
   }
@@ -224,6 +223,7 @@ pub fn Finder.probe_arrived(edit self, probe: Probe, now: MonotonicTime, timing:
   claim result or (identical(@search, old @search) and @awaited() == (old self).awaited())
   claim @size() == if result { max((old self).size(), probe.size) } else { (old self).size() }
   claim if result { @is_prompt() }
+  claim @rests_if_ended(old self, now, timing)
 
   if @awaited() != probe {
     if @given_up() == probe { @time_packet(probe.size, @given_up_sent, now, timing) }
@@ -235,6 +235,7 @@ pub fn Finder.probe_arrived(edit self, probe: Probe, now: MonotonicTime, timing:
     @probe_stretch = @stretch
   }
 
+  @plan_rest(now, timing)
   if @awaiting is :trial {
     @loss.add_losses(@search.note_arrival())
     @excuse_losses()
@@ -277,6 +278,7 @@ pub fn Finder.time_packet(
   @probe_stretch = if is_too_small { max(@probe_stretch, stretch) } else { stretch }
   @stretch = stretch
   if @awaiting is not :nothing { @due += @probe_wait(timing) - old_wait }
+  @plan_rest(max(@due, now), timing)
 
   // An earlier probe that was no larger could now only tell how slow the path used to be.
   if @given_up_size is some(earlier) and earlier <= size and @given_up_sent <= sent {
@@ -422,6 +424,7 @@ fn Finder.give_up(edit self, now: MonotonicTime, timing: Timing) {
     @given_up_age = 0
   }
 
+  @plan_rest(now, timing)
   match replace(edit @awaiting, :nothing) {
     :nothing => {}
     :trial => {
@@ -439,8 +442,15 @@ fn Finder.give_up(edit self, now: MonotonicTime, timing: Timing) {
     :witness => {
       @lost_witnesses = min(@lost_witnesses + 1, patience + max_doublings)
       @due = now + timing.timeout * (1 << Int(@lost_witnesses - patience))
+      @plan_rest(@due, timing)
     }
   }
+}
+
+// Sets the time of the next search, in case one that's open ends at `end`. Complaints and data come
+// with no time, and may end it at any moment until `due`. So this has to follow any change to that.
+fn Finder.plan_rest(edit self, end: MonotonicTime, timing: Timing) {
+  if @search.is_open() { @next_search = end + timing.search_interval }
 }
 
 // This has to follow any change to the search's next size that `poll` didn't make, since that's
@@ -458,6 +468,13 @@ pub spec fn Finder.strikes(self) -> Int { @search.strikes }
 // Whether a call of `poll` at this time would count a probe as lost.
 pub spec fn Finder.is_overdue(self, now: MonotonicTime) -> Bool {
   @awaited() is not none and now >= @due
+}
+
+// Whether a search that has ended since `before` rests for the whole interval from `now`.
+spec fn Finder.rests_if_ended(self, before: Finder, now: MonotonicTime, timing: Timing) -> Bool {
+  if before.search.is_open() and @search.next_size() is none {
+    @deadline() >= now + timing.search_interval
+  }
 }
 
 // Whether no outage is slowing the probes: one that's wanted is out or due, and the next outage

@@ -679,3 +679,11 @@ test "however a search ends, the next is at least an interval later, and at most
     }
   }
 }
+
+test "a check while a search rests leaves the next search where it was" {
+  var rig = settled_at(each(1300, 1472))
+  next_search = rig.finder.deadline()
+  rig.lose_data(max_misses, rig.finder.size())
+  _ = rig.run(each(0s, 3s), 0)
+  expect rig.run(1m, rig.finder.size()) != [] and rig.finder.deadline() == next_search
+}

@@ -20,8 +20,9 @@ import ./sizes { PacketSize, SizeRange }
 // once a probe of any size in the range has arrived.
 pub type Floor = untried | carried | blocked
 
-// A check is `waiting` while a probe of a larger size goes first.
-pub type Check = unneeded | waiting | running
+// A check is `waiting` while a probe of a larger size goes first. One that begins when the search
+// has settled is `separate`. It runs at once, but is no part of a search.
+pub type Check = unneeded | waiting | running | separate
 
 pub type Search {
   pub readonly range: SizeRange,
@@ -46,7 +47,7 @@ pub type Search {
     @suspect is some(suspect) and suspect < earlier <= @limit
   }
   claim @misses < max_misses and @strikes < max_misses
-  claim @check is :running or @strikes == 0
+  claim @check is :running | :separate or @strikes == 0
   claim if @check is :waiting { @size < @limit }
   claim @floor is :carried or @size == @range.floor
   claim if @floor is :blocked { @limit == @range.floor }
@@ -71,11 +72,14 @@ pub fn Search.next_size(self) -> PacketSize? {
   if suspect - @size == 1 { suspect } else { @size + (suspect - @size) / 2 }
 }
 
+// Whether a search has begun, and has yet to end.
+pub fn Search.is_open(self) -> Bool { @next_size() is not none and @check is not :separate }
+
 // Whether a check of the working size is waiting or running.
 pub fn Search.is_in_doubt(self) -> Bool { @check is not :unneeded }
 
 // Whether the next probe is a check of the working size.
-pub fn Search.is_checking(self) -> Bool { @check is :running }
+pub fn Search.is_checking(self) -> Bool { @check is :running | :separate }
 
 // Whether the last probe of the next size was lost.
 pub fn Search.is_repeating(self) -> Bool {
@@ -120,7 +124,7 @@ fn Search.note_strike(edit self, misses_needed: u8) {
   proved require min_misses <= misses_needed <= max_misses
 
   if @strikes + 1 < misses_needed {
-    @check = :running
+    if not @is_checking() { @check = :running }
     @strikes += 1
   } else if @size > @range.floor {
     // The old size becomes a suspect, so it's soon won back if this was bad luck after all.
@@ -141,7 +145,15 @@ pub fn Search.doubt(edit self) {
   claim @is_in_doubt()
   claim @next_size() == ((old self).next_size() else @size)
 
-  @check = if @is_checking() or @limit == @size { :running } else { :waiting }
+  if @next_size() is none and @floor is :carried {
+    @check = :separate
+  } else if not @is_checking() {
+    @add_check()
+  }
+}
+
+fn Search.add_check(edit self) {
+  @check = if @limit == @size { :running } else { :waiting }
 }
 
 // Records that a packet of `packet_size` really was refused, by a hop that says it can carry
@@ -170,7 +182,7 @@ pub fn Search.reopen(edit self) {
     @suspect = @size + 1
   }
 
-  @doubt()
+  @add_check()
 }
 
 fn Search.accuse(edit self, size: PacketSize) {
