@@ -153,6 +153,8 @@ pub fn Search.doubt(edit self) {
 }
 
 fn Search.add_check(edit self) {
+  proved require not @is_checking()
+
   @check = if @limit == @size { :running } else { :waiting }
 }
 

@@ -153,7 +153,7 @@ pub fn Sender.poll(edit self, now: MonotonicTime, edit packet: List<u8>) -> Bool
   if is_probes_turn and @finder.poll(now, @timing) is some(probe) {
     if probe.size == min_size and not @finder.has_lost_witness() {
       @first_witness = probe.number
-      @first_witness_tick = @tick(now)
+      @first_witness_tick = tick(now, @timing)
     }
 
     packet.extend(probe_header(@token, probe).encode())
@@ -205,7 +205,7 @@ pub fn Sender.receive(edit self, packet: [u8], now: MonotonicTime) {
     :probe_ack => if PacketSize.of(header.size) is some(size) {
       probe = Probe { number: header.number, size }
       if @is_forgotten_witness(probe) {
-        round_trip = @timing.timeout * Int(@tick(now) -% @first_witness_tick)
+        round_trip = @timing.timeout * Int(tick(now, @timing) -% @first_witness_tick)
         @finder.time_packet(size, now - round_trip, now, @timing)
       }
 
@@ -231,8 +231,8 @@ fn Sender.is_forgotten_witness(self, probe: Probe) -> Bool {
 }
 
 // Returns the time in whole timeouts, which wraps around long after any wait has ended.
-fn Sender.tick(self, now: MonotonicTime) -> u16 {
-  u16.wrap((now - MonotonicTime.distant_past()) / @timing.timeout)
+fn tick(now: MonotonicTime, timing: Timing) -> u16 {
+  u16.wrap((now - MonotonicTime.distant_past()) / timing.timeout)
 }
 
 // Handles a complaint, such as ICMP's "packet too big", that a hop can only carry `limit` bytes.
