@@ -1,10 +1,7 @@
 # Notes
 
 ## Open questions
-- Should a remembered size also cost just one probe on a path whose round trip is the timeout or more?
-  Today it takes several, and a search up to that size, since the first probe is given up before its answer
-  comes. Waiting 64 timeouts for that probe would mend this, but would keep a destination at the floor
-  for that long whenever its path had shrunk, or the probe was lost.
+None.
 
 ## Rules that must always hold
 1. The working size rises only after a probe of that size is acknowledged.
@@ -93,6 +90,7 @@
 ### With a remembered size
 - By rule 1, it isn't used until a probe of it is acknowledged. Until then the size is the floor, and the
   status is `searching`.
+- It costs one probe only where the round trip is under the timeout. A slower path may search up to it.
 - A remembered size that equals the floor gets its one probe too, whatever data arrives first. It then rests
   as a search does.
 - If that probe is lost, the sizes up to the remembered one are searched as usual. Larger ones wait for the

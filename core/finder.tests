@@ -582,6 +582,12 @@ test "a remembered size is still reached if its probe is lost, or there's an out
   expect rig.finder.size() == size and rig.finder.status() == :settled
 }
 
+test "a remembered size costs one probe wherever the round trip is under the timeout" {
+  var rig = remembering(1392)
+  expect rig.run_slowly(9m, 1392, each(1us, 500ms, 1s - 1us)) == [1392]
+  expect rig.finder.size() == 1392 and rig.finder.status() == :settled
+}
+
 test "a remembered size is still reached on a slow path" {
   (round_trip, span) = each((1s, 3m), (7s, 5m), (63s, 10m))
   var rig = remembering(1392)
