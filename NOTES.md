@@ -1,7 +1,10 @@
 # Notes
 
 ## Open questions
-None.
+- May a Sender hold resends back while nothing gets through? It's proved that it never does, and that has
+  to stay proved. But behind a queue that holds more than 64 timeouts' worth, its resends then pile up
+  after a shrink. That's noticed slowly, and not at all on a link that's slower than README.md's limit.
+  Holding them back would lift the limit.
 
 ## Rules that must always hold
 1. The working size rises only after a probe of that size is acknowledged.
@@ -53,8 +56,8 @@ None.
   down, and to no more than 16 of its round trips, rounded up to whole timeouts.
 - A probe's acknowledgment that comes after the probe was given up can change the wait, but not the size.
   Only one such probe and one such data packet are remembered at a time, and each is timed once. A Sender
-  also remembers the first tiny probe of an outage, and times it to within a timeout. An
-  acknowledgment that took 64 timeouts or more doesn't change the wait.
+  also remembers the first tiny probe of an outage, and times it to within a timeout. An acknowledgment
+  that took 64 timeouts or more doesn't change the wait.
 - After such a late acknowledgment, however late, the next probe that's given up can't be the one that rules
   a size out. Until then, a tiny probe that's on time doesn't change the wait.
 - When a route slows past the wait, data is resent at each wait until a late acknowledgment has been timed.

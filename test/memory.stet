@@ -6,7 +6,7 @@ import pathsize { Receiver, Sender }
 
 const count = 20_000
 
-// A Sender takes 232 bytes, and the rest allows for the allocator's own growth.
+// A Sender takes 240 bytes, and the rest allows for the allocator's own growth.
 const max_bytes_each = 400
 
 // Returns none on a system that doesn't report it this way.
