@@ -133,6 +133,7 @@ fn finish(edit search: Search, capacity: Int, misses_needed: u8, doubts: Doubts)
 
   var turn = 0
   while search.next_size() is some(size) {
+    // The prover finds this by itself, but it's why the search ends on the right size.
     invariant is_on_course(search, capacity) and search.range == old search.range
     decreases (
       Int(search.next_size() is not none),

@@ -304,10 +304,8 @@ fn Table.need(self, id: Size) -> Need {
 
 // This is proved never to panic, but that takes the table's claims, which a user's release doesn't
 // use. It has to prove each index again for the user's own keys, and can do so from this test.
-fn Table.check_id(self, id: Size) {
+inline fn Table.check_id(self, id: Size) {
   proved require id < @count()
-
-  claim id < @count()
 
   if id >= @count() { panic("an id in a queue is a destination's") }
 }
