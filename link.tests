@@ -17,12 +17,15 @@ data Link {
   latency: Duration,
   // How many packets it holds, counting the one that it's sending. It drops any more.
   holds: Int? = none,
+  // The limit that it names to a Sender, one latency after a packet that's too large.
+  complains_of: Int? = none,
 }
 
 type Kind = sender | finder | table
 type Client = sender(Sender) | finder(Finder) | table(Table<Int>)
-type Message = packet(List<u8>) | probe(Probe)
+type Message = packet(List<u8>) | probe(Probe) | complaint(List<u8>, Int)
 
+data SentProbe { time: MonotonicTime, size: Int }
 data State { since: MonotonicTime, size: Int, status: Status }
 
 type Rig {
@@ -37,7 +40,9 @@ type Rig {
   delivered: Deque<(MonotonicTime, Message)> = Deque(),
   written: List<u8> = [],
   output: List<u8> = [],
-  probe_times: List<MonotonicTime> = [],
+  // When `output` last grew.
+  last_output: MonotonicTime = start,
+  probes: List<SentProbe> = [],
   // Each change of the client's size or status.
   history: List<State> = [],
 }
@@ -99,21 +104,30 @@ fn Rig.transmit(edit self, take message: Message) {
   (size, is_probe) = match message {
     :packet(packet) => (packet.size, wire.decode(packet)?.kind == :probe)
     :probe(probe) => (Int(probe.size), true)
+    :complaint(_, _) => panic("a client doesn't complain")
   }
 
-  if is_probe { @probe_times.push(@now) }
+  if is_probe { @probes.push(SentProbe { time: @now, size }) }
   while @departures.first() is some(time) and time <= @now { @departures.pop_front() }
   if @departures.size == @link.holds { return }
   crossing = if @link.speed is some(speed) { 1s * size / speed } else { 0s }
   departure = (@departures.last() else @now) + crossing
   @departures.push_back(departure)
-  if size <= @link.carries { @delivered.push_back((departure + @link.latency, message)) }
+  if size <= @link.carries {
+    @delivered.push_back((departure + @link.latency, message))
+  } else if @link.complains_of is some(limit) and message is :packet(packet) {
+    @delivered.push_back((departure + @link.latency, :complaint(packet, limit)))
+  }
 }
 
 fn Rig.acknowledge(edit self, message: Message) {
   match edit @client {
     :sender(sender) => if message is :packet(packet) {
+      before = @output.size
       if @receiver.receive(packet, edit @output) is some(reply) { sender.receive(reply, @now) }
+      if @output.size > before { @last_output = @now }
+    } else if message is :complaint(quote, limit) {
+      _ = sender.receive_complaint(quote, limit)
     }
     :finder(finder) => if message is :probe(probe) {
       _ = finder.probe_arrived(probe, @now, @timing)
@@ -174,7 +188,28 @@ test "a fast path with no queue takes as few probes as ever" {
   (carries, probes) = each((1472, 1), (1392, 16), (1252, 16))
   var rig = Rig.new(Link { carries, latency: 40ms }, each(Kind.all))
   rig.run(5m)
-  expect rig.is_settled_at(carries) and rig.probe_times.size == probes
+  expect rig.is_settled_at(carries) and rig.probes.size == probes
+}
+
+test "a periodic search of an unchanged path takes seven probes, and leaves the size alone" {
+  var rig = Rig.new(Link { carries: 1392, latency: 40ms }, :sender)
+  rig.run(5m)
+  expect rig.is_settled_at(1392) and rig.probes.take().size == 16
+  rig.history.clear()
+  rig.run(609s - 5m)
+  expect rig.state().status == :searching
+  rig.run(15m - 609s)
+  expect rig.is_settled_at(1392) and rig.history.all(state => state.size == 1392)
+  expect rig.probes.map(probe => probe.size) == [1393, 1392, 1393, 32, 1393, 32, 1393]
+  expect rig.probes[0].time == start + 608_320ms
+}
+
+test "if complaints understate the limit, the size gains a byte in each periodic search" {
+  var rig = Rig.new(Link { carries: 1400, latency: 40ms, complains_of: 1280 }, :sender)
+  for (elapsed, size) in [(1m, 1280), (15m, 1281), (59m, 1285)] {
+    rig.run(start + elapsed - rig.now)
+    expect rig.is_settled_at(size)
+  }
 }
 
 fn Rig.write(edit self, size: Int) {
@@ -333,10 +368,66 @@ test "however its own data piles up in a long queue, a sender notices a shrink" 
   expect rig.output == rig.written and rig.state().size == 1300
 }
 
+// A Sender times its first witness in ticks of 16 bits, which wrap around 65,536 s after the
+// clock's earliest time.
+test "a shrink behind a long queue takes the same time, wherever the clock starts" {
+  var times = Set<Int>()
+  for began in [0s, 65_359s, 65_446s, 65_473s, 65_476s] {
+    var rig = Rig.new(Link { carries: 1472, speed: 300, latency: 20ms }, :sender)
+    rig.now = MonotonicTime.distant_past() + began
+    rig.run(1m)
+    expect rig.is_settled_at(1472)
+    rig.link.carries = 1300
+    rig.write(2949)
+    written_at = rig.now
+    rig.run(1h)
+    expect rig.output == rig.written and rig.state().size == 1300
+    took = rig.last_output - written_at
+    expect 483s <= took <= 485s
+    times.add(took.micros())
+  }
+
+  expect times.size == 1
+}
+
+// Returns a Sender that has found its path to be below the floor.
+fn blocked() -> Rig {
+  var rig = Rig.new(Link { carries: 1100, latency: 40ms }, :sender)
+  rig.run(1m)
+  expect rig.state().status == :blocked
+  rig
+}
+
+fn Rig.write_twelve_messages(edit self) {
+  for _ in 0..12 {
+    @write(100)
+    @run(0s)
+  }
+}
+
+test "small messages cross a blocked path" {
+  var rig = blocked()
+  rig.write_twelve_messages()
+  rig.run(1s)
+  expect rig.output.size == 1200 and rig.output == rig.written
+}
+
+test "small messages that are lost on a blocked path are joined, and wait for it to recover" {
+  var rig = blocked()
+  rig.link.carries = 0
+  rig.write_twelve_messages()
+  rig.link.carries = 1100
+  rig.run(1m)
+  expect rig.output.is_empty() and rig.state().status == :blocked
+  rig.link.carries = 1472
+  rig.run(5s)
+  expect rig.output == rig.written and rig.is_settled_at(1472)
+}
+
 // Returns how long each search rested before the next probe, or has rested so far.
 fn Rig.rests(self) -> List<Duration> {
   ends = @history.filter(state => state.status is :settled).map(state => state.since)
-  ends.map(end => (@probe_times.first_where(time => time >= end) else @now) - end)
+  ends.map(end => (@probes.first_where(probe => probe.time >= end)?.time else @now) - end)
 }
 
 test "a search settles and rests, though the interval is no longer than the wait" {

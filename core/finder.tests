@@ -82,6 +82,17 @@ test "an acknowledgment counts only once, and only for the awaited number and si
   expect not finder.probe_arrived(probe, now, Timing {})
 }
 
+test "a new finder believes an answer from before a restart, once it awaits the same probe" {
+  var earlier = Finder.new(), finder = Finder.new()
+  now = Clock.monotonic()
+  probe = try earlier.poll(now)
+  expect probe == Probe { number: 1, size: 1472 }
+  expect not finder.probe_arrived(probe, now, Timing {}) and finder.size() == 1200
+  _ = finder.poll(now)
+  expect finder.probe_arrived(probe, now + 40ms, Timing {})
+  expect finder.size() == 1472 and finder.status() == :settled
+}
+
 test "a path that has grown is found after the search interval, and not before" {
   var rig = Rig {}
   _ = rig.run(1m, 1300)

@@ -168,6 +168,19 @@ test "an empty table has nothing to do, however vast its capacity" {
   expect not peers.remove(7) and peers.count() == 0
 }
 
+test "a destination that never answers is probed every 65 s, until it's removed" {
+  var rig = Rig.new()
+  rig.add(["A"], 0)
+  rig.run(10m)
+  rig.sent.clear()
+  rig.run(50m)
+  expect rig.sent.size == 46 and rig.sent.all(sent => sent.size == 32)
+  for at in 1..rig.sent.size { expect rig.sent[at].time - rig.sent[at - 1].time == 65s }
+  expect rig.peers.status("A") == :searching and rig.peers.size("A") == 1200
+  expect rig.peers.remove("A") and rig.peers.count() == 0
+  expect rig.peers.poll(rig.now + 1h) is none
+}
+
 test "a capacity that isn't positive is refused" (options: TableOptions) {
   expect options.capacity > 0
 }
