@@ -42,6 +42,9 @@ pub type Status = searching | settled | blocked
 
 type Awaiting = nothing | trial | witness
 
+// What's known of a probe that was given up.
+type Verdict = unknown | late | overtaken
+
 // The path is `witnessed` if a probe has been acknowledged since the last one was lost. It's only
 // `remembered` if the finder was given a size, and no probe has been acknowledged or lost yet.
 type Evidence = remembered | witnessed | unwitnessed
@@ -101,6 +104,10 @@ pub type Finder {
     if (old self).awaited() is some(probe) and probe.size > (old self).size() {
       @awaited() == probe and @deadline() == (old self).deadline()
     }
+  }
+  // Whatever puts `due` off puts the next search off too, which `set_due` sees to.
+  claim every pub method {
+    if @due > old @due and @search.is_open() { @next_search >= @due }
   }
   // Only an acknowledgment changes the wait, so no loss or outage can.
   claim every pub method except [probe_arrived, time_packet] {
@@ -194,8 +201,7 @@ pub fn Finder.poll(edit self, now: MonotonicTime, timing: Timing = Timing {}) ->
   @awaiting = if @search.is_repeating() and @evidence is :unwitnessed { :witness } else { :trial }
   @last_number = @last_number +% 1
   if @given_up_age < u8.max_value() { @given_up_age += 1 } else { @given_up_size = none }
-  @due = now + @probe_wait(timing)
-  @plan_rest(@due, timing)
+  @set_due(now + @probe_wait(timing), now, timing)
   @awaited()
 }
 
@@ -230,21 +236,19 @@ pub fn Finder.probe_arrived(edit self, probe: Probe, now: MonotonicTime, timing:
     return false
   }
 
-  if @awaiting is :trial or not @was_late {
-    @time_packet(probe.size, @due - @probe_wait(timing), now, timing)
+  is_trial = @awaiting is :trial
+  if is_trial or not @was_late {
+    @time_packet(probe.size, @awaited_sent(timing), now, timing)
     @probe_stretch = @stretch
   }
 
-  @plan_rest(now, timing)
-  if @awaiting is :trial {
-    @loss.add_losses(@search.note_arrival())
-    @excuse_losses()
-  }
+  @awaiting = :nothing
+  @set_due(MonotonicTime.distant_past(), now, timing)
+  if is_trial { @weigh_arrival() }
 
   @loss.add_arrival()
   @evidence = :witnessed
   @lost_witnesses = 0
-  @stop_waiting()
   true
 }
 
@@ -265,28 +269,9 @@ pub fn Finder.time_packet(
   // A fast packet halves the wait, or leaves it at the timeout.
   claim if (now - sent) * 2 < timing.timeout { @stretch <= (old @stretch + 1) / 2 }
 
-  if now - sent >= @wait(timing) {
-    // The wait was too short, so the missing witnesses and data were neither loss nor an outage.
-    @loss.take_back_losses(min(@lost_witnesses, patience))
-    @forget_losses()
-    @end_outage()
-  }
-
-  old_wait = @probe_wait(timing)
-  stretch = wait.adjust(@stretch, now - sent, timing.timeout)
-  is_too_small = size < @size() and @search.next_size() is not none
-  @probe_stretch = if is_too_small { max(@probe_stretch, stretch) } else { stretch }
-  @stretch = stretch
-  if @awaiting is not :nothing { @due += @probe_wait(timing) - old_wait }
-  @plan_rest(max(@due, now), timing)
-
-  // An earlier probe that was no larger could now only tell how slow the path used to be.
-  if @given_up_size is some(earlier) and earlier <= size and @given_up_sent <= sent {
-    @given_up_size = none
-
-    // This is that probe itself, or a packet that went with it and is just as late.
-    if @given_up_sent == sent { @was_late = true }
-  }
+  if now - sent >= @wait(timing) { @take_back_outage() }
+  @fit_waits(size, now - sent, now, timing)
+  @review_given_up(size, sent)
 }
 
 // Reports that a data packet of this size arrived. Report arrivals and losses in the order that the
@@ -305,8 +290,7 @@ pub fn Finder.data_arrived(edit self, size: u16) {
   if size != @size() or @evidence is :remembered { return }
   if @search.floor is :blocked { @search.doubt() }
   if @search.is_checking() {
-    @loss.add_losses(@search.note_arrival())
-    @excuse_losses()
+    @weigh_arrival()
     @stop_waiting()
   }
 }
@@ -391,9 +375,106 @@ fn Finder.forget_losses(edit self) {
   @largest_lost = 0
 }
 
+fn Finder.give_up(edit self, now: MonotonicTime, timing: Timing) {
+  // After a late acknowledgment, the next loss neither lowers the size nor rules one out.
+  claim if old @was_late {
+    @size() == (old self).size()
+      and @search.limit == old @search.limit
+      and @search.floor == old @search.floor
+  }
+
+  if @awaiting is :nothing { return }
+  @keep_given_up(now, timing)
+  if @awaiting is :witness { @count_lost_witness() }
+  @set_due(@end_of_pause(now, timing), now, timing)
+  if replace(edit @awaiting, :nothing) is :trial { @weigh_miss() }
+}
+
+// Tells the search that a packet of its next size got through.
+fn Finder.weigh_arrival(edit self) {
+  @loss.add_losses(@search.note_arrival())
+  @excuse_losses()
+}
+
+// Tells the search that its trial was given up, unless that would rule a size out just after a late
+// acknowledgment.
+fn Finder.weigh_miss(edit self) {
+  was_checking = @search.is_checking()
+  misses_needed = @loss.misses_needed()
+  if not (@was_late and @search.is_last_try(misses_needed)) { @search.note_miss(misses_needed) }
+  @was_late = false
+  if was_checking and not @search.is_checking() { @forget_losses() }  // They didn't fit.
+  @evidence = :unwitnessed
+}
+
+// Sets `due`, and plans the next search in case one that's open ends by then. That can't wait until
+// it does end, since complaints and data may end it, and they come with no time. A search that has
+// ended keeps its plan, so call this before telling it what became of a probe.
+fn Finder.set_due(edit self, due: MonotonicTime, now: MonotonicTime, timing: Timing) {
+  @due = due
+  if @search.is_open() { @next_search = max(due, now) + timing.search_interval }
+}
+
+// Calls off any probe or pause, where the time isn't known. This has to follow any change to the
+// search's next size that a probe's fate didn't make, since that's also the awaited probe's size.
+fn Finder.stop_waiting(edit self) {
+  @awaiting = :nothing
+  @due = MonotonicTime.distant_past()
+}
+
+// Returns when the awaited probe was sent. There's no room to store that, but `due` is always one
+// probe's wait after it, since `fit_waits` moves the two together.
+fn Finder.awaited_sent(self, timing: Timing) -> MonotonicTime { @due - @probe_wait(timing) }
+
+// Fits both waits to a packet's round trip. The change applies to the probe that's out.
+fn Finder.fit_waits(
+  edit self,
+  size: u16,
+  round_trip: Duration,
+  now: MonotonicTime,
+  timing: Timing,
+) {
+  old_wait = @probe_wait(timing)
+  stretch = wait.adjust(@stretch, round_trip, timing.timeout)
+  is_too_small = size < @size() and @search.next_size() is not none
+  @probe_stretch = if is_too_small { max(@probe_stretch, stretch) } else { stretch }
+  @stretch = stretch
+
+  change = if @awaiting is :nothing { 0s } else { @probe_wait(timing) - old_wait }
+  @set_due(@due + change, now, timing)
+}
+
+fn Finder.count_lost_witness(edit self) {
+  if @lost_witnesses < patience { @loss.add_losses(1) }
+  @lost_witnesses = min(@lost_witnesses + 1, patience + max_doublings)
+}
+
+// Returns when the next probe may follow the one that's being given up. Outside an outage there's
+// no pause, and it has been due since this one's wait ended.
+fn Finder.end_of_pause(self, now: MonotonicTime, timing: Timing) -> MonotonicTime {
+  if @awaiting is not :witness or @lost_witnesses <= patience { return @due }
+  now + timing.timeout * (1 << Int(@lost_witnesses - patience))
+}
+
 fn Finder.end_outage(edit self) {
   @lost_witnesses = 0
   if @awaiting is :nothing { @stop_waiting() }
+}
+
+// The wait was too short, so the missing witnesses and data were neither loss nor an outage.
+fn Finder.take_back_outage(edit self) {
+  @loss.take_back_losses(min(@lost_witnesses, patience))
+  @forget_losses()
+  @end_outage()
+}
+
+// Keeps the probe that's being given up, to be timed, if it's a better choice than the one before.
+fn Finder.keep_given_up(edit self, now: MonotonicTime, timing: Timing) {
+  if @awaited() is some(probe) and @should_remember(probe, now, timing) {
+    @given_up_size = probe.size
+    @given_up_sent = @awaited_sent(timing)
+    @given_up_age = 0
+  }
 }
 
 // Whether to remember a probe that's being given up, in place of the one before. The older would be
@@ -410,54 +491,25 @@ fn Finder.should_remember(self, probe: Probe, now: MonotonicTime, timing: Timing
     or now - @given_up_sent >= timing.timeout * max_stretch
 }
 
-fn Finder.give_up(edit self, now: MonotonicTime, timing: Timing) {
-  // After a late acknowledgment, the next loss neither lowers the size nor rules one out.
-  claim if old @was_late {
-    @size() == (old self).size()
-      and @search.limit == old @search.limit
-      and @search.floor == old @search.floor
+// Lets go of the probe that was given up, if an acknowledgment leaves it nothing to tell.
+fn Finder.review_given_up(edit self, size: u16, sent: MonotonicTime) {
+  match @judge_given_up(size, sent) {
+    :unknown => return
+    :late => @was_late = true
+    :overtaken => {}
   }
 
-  if @awaited() is some(probe) and @should_remember(probe, now, timing) {
-    @given_up_size = probe.size
-    @given_up_sent = @due - @probe_wait(timing)
-    @given_up_age = 0
-  }
-
-  @plan_rest(now, timing)
-  match replace(edit @awaiting, :nothing) {
-    :nothing => {}
-    :trial => {
-      was_checking = @search.is_checking()
-      misses_needed = @loss.misses_needed()
-      if not (@was_late and @search.is_last_try(misses_needed)) { @search.note_miss(misses_needed) }
-      @was_late = false
-      if was_checking and not @search.is_checking() { @forget_losses() }  // They didn't fit.
-      @evidence = :unwitnessed
-    }
-    :witness if @lost_witnesses < patience => {
-      @lost_witnesses += 1
-      @loss.add_losses(1)
-    }
-    :witness => {
-      @lost_witnesses = min(@lost_witnesses + 1, patience + max_doublings)
-      @due = now + timing.timeout * (1 << Int(@lost_witnesses - patience))
-      @plan_rest(@due, timing)
-    }
-  }
+  @given_up_size = none
 }
 
-// Sets the time of the next search, in case one that's open ends at `end`. Complaints and data come
-// with no time, and may end it at any moment until `due`. So this has to follow any change to that.
-fn Finder.plan_rest(edit self, end: MonotonicTime, timing: Timing) {
-  if @search.is_open() { @next_search = end + timing.search_interval }
-}
-
-// This has to follow any change to the search's next size that `poll` didn't make, since that's
-// also the size of the awaited probe.
-fn Finder.stop_waiting(edit self) {
-  @awaiting = :nothing
-  @due = MonotonicTime.distant_past()
+// Returns what a packet's acknowledgment shows of the probe that was given up. Only one at least as
+// large shows anything. If it was sent at the same time, it's that probe itself, or data that went
+// with it and is just as late. If it was sent later, the probe could now only tell how slow the
+// path used to be.
+fn Finder.judge_given_up(self, size: u16, sent: MonotonicTime) -> Verdict {
+  probe = @given_up() else return :unknown
+  if size < probe.size or sent < @given_up_sent { return :unknown }
+  if sent == @given_up_sent { :late } else { :overtaken }
 }
 
 pub spec fn Finder.range(self) -> SizeRange { @search.range }
