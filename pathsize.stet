@@ -18,7 +18,7 @@ pub type Sender = sender.Sender
 pub type Options = sender.Options
 pub type Receiver = receiver.Receiver
 
-// The search for one destination, for a protocol that has its own packets and its own queue.
+// The search of one path, for a protocol that has its own packets and its own queue.
 pub type Finder = finder.Finder
 pub type Probe = finder.Probe
 pub type Status = finder.Status

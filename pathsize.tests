@@ -6,7 +6,7 @@ test "a finder takes no more than 64 bytes" {
 }
 
 // The estimate grows with proof-only fields. test/memory.stet measures a built program's Sender.
-test "a destination's record is small, and is again after it has carried data" {
+test "a sender's record is small, and is again after it has carried data" {
   var sender = Sender.new(1), receiver = Receiver.new(1), packet = List<u8>(), output = List<u8>()
   sender.write(List.filled(1_000_000, u8(7)))
   while sender.poll(Clock.monotonic(), edit packet) {

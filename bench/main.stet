@@ -24,7 +24,7 @@ fn measure_search(range: SizeRange, loss_percent: Int) {
   Console.print("{setting}: {mean} probes, exact in {exact} of {runs} runs")
 }
 
-fn measure_destinations(count: Int) {
+fn measure_finders(count: Int) {
   began = Clock.monotonic()
   var finders = List.filled(count, Finder.new()), probes = 0
   for second in 0..30 {
@@ -37,9 +37,7 @@ fn measure_destinations(count: Int) {
   }
 
   settled = finders.count(finder => finder.status() is :settled)
-  Console.print(
-    "{settled} destinations settled, by {probes} probes, in {Clock.monotonic() - began}"
-  )
+  Console.print("{settled} finders settled, by {probes} probes, in {Clock.monotonic() - began}")
 }
 
 // Hands each packet straight to the receiver, and each reply straight back.
@@ -83,7 +81,7 @@ fn main() {
     for loss_percent in [0, 1, 5, 15, 30] { measure_search(range, loss_percent) }
   }
 
-  measure_destinations(1_000_000)
+  measure_finders(1_000_000)
   measure_stream(4096)
   measure_recutting(1024)
 }

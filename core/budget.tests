@@ -30,7 +30,7 @@ test "there's room just when fewer than the budget were spent in the last period
   }
 }
 
-test "a vast budget remembers only as many probes as one period has had" {
+test "a vast budget keeps the times of only as many probes as one period has had" {
   var ledger = Ledger.new(Budget { probes: Int.max_value() })
   for ms in 0..1000 { ledger.spend(start + ms * 1ms) }
   expect ledger.times.size == 100

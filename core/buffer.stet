@@ -41,7 +41,7 @@ pub fn Buffer.release(edit self, offset: Size) {
   @start = max(@start, offset)
   kept = @end - @start
   if kept == 0 {
-    @bytes = []  // An idle destination holds no memory.
+    @bytes = []  // An idle Sender holds no memory.
   } else if kept <= @bytes.size / 2 {
     // Waiting until half is released keeps the cost of moving the rest constant for each byte.
     @bytes.remove_range(0, @bytes.size - kept)

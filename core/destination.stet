@@ -104,7 +104,7 @@ pub fn Destination.data_refused(edit self, size: u16, limit: Int) -> Bool {
   is_believed
 }
 
-// Returns the Finder's own version of a probe that was handed out, if it still remembers it.
+// Returns the Finder's own version of a probe that was handed out, if it's awaited or kept.
 fn Destination.original(self, probe: Probe) -> Probe? {
   if probe.number == @awaited_number and @finder.awaited()?.size == probe.size {
     @finder.awaited()

@@ -1,4 +1,4 @@
-// The record that's kept for each destination. It runs a Search against the clock, with one probe
+// The record that's kept for each path. It runs a Search against the clock, with one probe
 // out at a time.
 //
 // A lost probe only says something about its size if the path was working. So before a lost size is
@@ -6,7 +6,7 @@
 // one loss, and the witnesses that go missing measure the background loss.
 //
 // A path that's slower than the wait looks like an outage, until a probe that was given up is
-// acknowledged after all. There's room to remember one of those, and to time it.
+// acknowledged after all. There's room to keep one of those, and to time it.
 //
 // On a slow link a large probe may be late where a witness is prompt. But a link keeps its packets
 // in order, so some late acknowledgment then comes before the witness's. After one of those, the
@@ -40,14 +40,11 @@ pub data Probe { number: u32, size: PacketSize }
 // A path is `blocked` if it carries tiny packets, but not those of the floor's size.
 pub type Status = searching | settled | blocked
 
+// A `trial` is a probe of the size that the search chose.
 type Awaiting = nothing | trial | witness
 
 // What's known of a probe that was given up.
 type Verdict = unknown | late | overtaken
-
-// The path is `witnessed` if a probe has been acknowledged since the last one was lost. It's only
-// `remembered` if the finder was given a size, and no probe has been acknowledged or lost yet.
-type Evidence = remembered | witnessed | unwitnessed
 
 // The fields, here and in Search, are in an order that needs no padding between them.
 pub type Finder {
@@ -59,18 +56,22 @@ pub type Finder {
   search: Search,
   loss: BackgroundLoss = BackgroundLoss.new(),
   awaiting: Awaiting = :nothing,
-  evidence: Evidence = :witnessed,
+  // False from when a trial is given up until any probe is acknowledged.
+  is_witnessed: Bool = true,
+  // Whether it was given a remembered size, and no probe has been acknowledged or given up yet.
+  is_resuming: Bool = false,
+  // Whether a probe has turned out to be only late, since the last trial was given up.
+  was_late: Bool = false,
   lost_witnesses: u8 = 0,
   // How many data packets have been lost since a packet as large as any of them arrived, and the
   // largest of their sizes.
   unexplained_losses: u8 = 0,
   largest_lost: u16 = 0,
-  // The size of the probe that `given_up` returns, and how many have been sent since. As a record
-  // with its whole number and `given_up_sent`, it would take a Finder past 64 bytes.
-  given_up_size: PacketSize? = none,
-  given_up_age: u8 = 0,
-  // Whether a probe has turned out to be only late, since the last trial was given up.
-  was_late: Bool = false,
+  // The size of the probe that `given_up` returns, and how many have been sent since, or none if no
+  // probe is kept. As a record with its whole number and `given_up_sent`, it would take a Finder
+  // past 64 bytes.
+  given_up_size: PacketSize = min_size,
+  given_up_age: u8? = none,
   // The waits for data and for probes. Small packets can be much faster than a probe, so while
   // there's a size to probe, they only shorten the first.
   stretch: Stretch = 1,
@@ -130,7 +131,7 @@ pub fn Finder.new(range: SizeRange = SizeRange {}, remembered: Int? = none) -> F
     or identical(result, Finder { search: Search.new(range) })
 
   if remembered is some(size) and Search.resume(range, size) is some(search) {
-    return Finder { search, evidence: :remembered }
+    return Finder { search, is_resuming: true }
   }
 
   Finder { search: Search.new(range) }
@@ -158,7 +159,7 @@ pub fn Finder.awaited(self) -> Probe? {
 
 // Returns the one probe that was given up, and whose acknowledgment would still be timed.
 internal fn Finder.given_up(self) -> Probe? {
-  Probe { number: @last_number -% u32(@given_up_age), size: try @given_up_size }
+  Probe { number: @last_number -% u32(try @given_up_age), size: @given_up_size }
 }
 
 // Returns how long to wait for a packet's acknowledgment before counting it as lost.
@@ -198,9 +199,9 @@ pub fn Finder.poll(edit self, now: MonotonicTime, timing: Timing = Timing {}) ->
 
   if @search.next_size() is none { @search.reopen() }
 
-  @awaiting = if @search.is_repeating() and @evidence is :unwitnessed { :witness } else { :trial }
+  @awaiting = if @search.is_repeating() and not @is_witnessed { :witness } else { :trial }
   @last_number = @last_number +% 1
-  if @given_up_age < u8.max_value() { @given_up_age += 1 } else { @given_up_size = none }
+  if @given_up_age is some(age) { @given_up_age = age.checked_add(1) }
   @set_due(now + @probe_wait(timing), now, timing)
   @awaited()
 }
@@ -247,7 +248,8 @@ pub fn Finder.probe_arrived(edit self, probe: Probe, now: MonotonicTime, timing:
   if is_trial { @weigh_arrival() }
 
   @loss.add_arrival()
-  @evidence = :witnessed
+  @is_witnessed = true
+  @is_resuming = false
   @lost_witnesses = 0
   true
 }
@@ -287,7 +289,7 @@ pub fn Finder.data_arrived(edit self, size: u16) {
 
   // A full packet is as good as a probe of the working size. But a remembered size needs its probe
   // to set `next_search`, or that would be due as soon as it had settled.
-  if size != @size() or @evidence is :remembered { return }
+  if size != @size() or @is_resuming { return }
   if @search.floor is :blocked { @search.doubt() }
   if @search.is_checking() {
     @weigh_arrival()
@@ -404,7 +406,8 @@ fn Finder.weigh_miss(edit self) {
   if not (@was_late and @search.is_last_try(misses_needed)) { @search.note_miss(misses_needed) }
   @was_late = false
   if was_checking and not @search.is_checking() { @forget_losses() }  // They didn't fit.
-  @evidence = :unwitnessed
+  @is_witnessed = false
+  @is_resuming = false
 }
 
 // Sets `due`, and plans the next search in case one that's open ends by then. That can't wait until
@@ -470,23 +473,23 @@ fn Finder.take_back_outage(edit self) {
 
 // Keeps the probe that's being given up, to be timed, if it's a better choice than the one before.
 fn Finder.keep_given_up(edit self, now: MonotonicTime, timing: Timing) {
-  if @awaited() is some(probe) and @should_remember(probe, now, timing) {
+  if @awaited() is some(probe) and @should_keep(probe, now, timing) {
     @given_up_size = probe.size
     @given_up_sent = @awaited_sent(timing)
     @given_up_age = 0
   }
 }
 
-// Whether to remember a probe that's being given up, in place of the one before. The older would be
+// Whether to keep a probe that's being given up, in place of the one before. The older would be
 // answered first, unless a later probe has overtaken it, but a smaller one is likelier to fit. In
 // an outage the older may well be lost, so each witness has a turn, which lasts for its pause. But
 // if data has arrived since the older was given up, the path was working, and that one is kept for
 // as long as an answer could take.
-fn Finder.should_remember(self, probe: Probe, now: MonotonicTime, timing: Timing) -> Bool {
-  earlier = @given_up_size else return true
-  is_from_this_outage = @lost_witnesses >= patience and @given_up_age <= @lost_witnesses
-  probe.size < earlier
-    or @evidence is :witnessed
+fn Finder.should_keep(self, probe: Probe, now: MonotonicTime, timing: Timing) -> Bool {
+  age = @given_up_age else return true
+  is_from_this_outage = @lost_witnesses >= patience and age <= @lost_witnesses
+  probe.size < @given_up_size
+    or @is_witnessed
     or is_from_this_outage
     or now - @given_up_sent >= timing.timeout * max_stretch
 }
@@ -499,7 +502,7 @@ fn Finder.review_given_up(edit self, size: u16, sent: MonotonicTime) {
     :overtaken => {}
   }
 
-  @given_up_size = none
+  @given_up_age = none
 }
 
 // Returns what a packet's acknowledgment shows of the probe that was given up. Only one at least as

@@ -49,7 +49,7 @@ pub type Outbox {
   claim every method except [write] { @buffer.written == old @buffer.written }
   claim every method except [cut] {
     every piece: Piece {
-      if @remembers(piece) { (old self).remembers(piece) }
+      if @tracks(piece) { (old self).tracks(piece) }
     }
   }
   // A number names the same piece for as long as that's in flight.
@@ -73,7 +73,7 @@ pub fn Outbox.cut(edit self, room: PayloadSize, window: Size, now: MonotonicTime
   }
 
   claim every piece: Piece {
-    if @remembers(piece) { (old self).remembers(piece) or result == piece }
+    if @tracks(piece) { (old self).tracks(piece) or result == piece }
   }
 
   claim @next_number == old @next_number +% u32(Int(result is not none))
@@ -166,7 +166,7 @@ pub fn Outbox.next_outcome(edit self, now: MonotonicTime, wait: Duration) -> Out
   }
 
   if @oldest() == @flights.size and @buffer.start == @buffer.end {
-    // An idle destination holds no memory.
+    // An idle Sender holds no memory.
     @flights = Deque()
     @resend = Deque()
   }
@@ -231,7 +231,7 @@ fn requeue(edit resend: Deque<Span>, piece: Piece) {
 }
 
 // Whether a piece has been cut, and either hasn't had its outcome or is being kept to be timed.
-pub spec fn Outbox.remembers(self, piece: Piece) -> Bool {
+pub spec fn Outbox.tracks(self, piece: Piece) -> Bool {
   any flight in @flights.items() { flight.piece == piece }
 }
 

@@ -1,4 +1,4 @@
-// Sends a stream to one destination, in packets of the size that its Finder has found.
+// Sends a stream along one path, in packets of the size that its Finder has found.
 //
 // After a shrink, a whole window is lost and resent at every wait. That can fill a short queue just
 // before each witness is due, so that the shrink looks like an outage. So once a witness goes
@@ -7,7 +7,7 @@
 //
 // A long queue has the opposite trouble. It grows with each resent window, so every witness takes
 // longer than the last, and the finder has moved on from each before it's answered. So the sender
-// remembers the first, whose acknowledgment then lengthens the wait and lets the queue drain.
+// keeps the first, whose acknowledgment then lengthens the wait and lets the queue drain.
 
 must only panic explicitly
 
@@ -44,7 +44,7 @@ pub type Sender {
     @sent.has(probe_header(@token, Probe { number: @first_witness, size: min_size }))
   }
   claim every piece: Piece {
-    if @outbox.remembers(piece) { @sent.has(piece_header(@token, piece)) }
+    if @outbox.tracks(piece) { @sent.has(piece_header(@token, piece)) }
   }
   claim every pub method except [poll] { @sent == old @sent }
   claim every pub method except [write] { @written() == (old self).written() }

@@ -1,4 +1,4 @@
-// Checks that an idle destination stays small in a built program. The test in pathsize.tests can't
+// Checks that an idle Sender stays small in a built program. The test in pathsize.tests can't
 // see this, since `bytes.memory_size` leaves out the spare room in a list or a queue.
 
 import io
