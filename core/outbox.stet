@@ -174,6 +174,9 @@ pub fn Outbox.next_outcome(edit self, now: MonotonicTime, wait: Duration) -> Out
   none
 }
 
+// As `next_outcome`, but it doesn't wait: a piece that's still in flight is lost, however recent.
+pub fn Outbox.force_outcome(edit self, now: MonotonicTime) -> Outcome? { @next_outcome(now, 0s) }
+
 // Returns when `next_outcome` or `cut` will next have something to do.
 pub fn Outbox.deadline(self, window: Size, wait: Duration) -> MonotonicTime {
   if not @resend.is_empty() or @can_send_new(window) { return MonotonicTime.distant_past() }
@@ -247,9 +250,14 @@ pub spec fn Outbox.owes(self, at: Int) -> Bool {
 pub spec fn Outbox.has_nothing_due(self, now: MonotonicTime, window: Size, wait: Duration) -> Bool {
   @resend.is_empty()
     and (@sent_to == @buffer.end or @sent_to - @buffer.start >= window)
-    and if @flights.items().first_where(flight => flight.fate is not :given_up) is some(oldest) {
-      oldest.fate is :flying and oldest.sent + wait > now
-    }
+    and @has_nothing_overdue(now, wait)
+}
+
+// Whether the oldest piece that hasn't had its outcome is still in flight, and isn't overdue.
+pub spec fn Outbox.has_nothing_overdue(self, now: MonotonicTime, wait: Duration) -> Bool {
+  if @flights.items().first_where(flight => flight.fate is not :given_up) is some(oldest) {
+    oldest.fate is :flying and oldest.sent + wait > now
+  }
 }
 
 // Whether the byte at this offset has been confirmed or acknowledged, and so won't be sent again.

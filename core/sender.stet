@@ -12,7 +12,7 @@
 must only panic explicitly
 
 import ./finder { Finder, Probe, Status, Timing }
-import ./outbox { Outbox, Piece }
+import ./outbox { Outbox, Outcome, Piece }
 import ./sizes { PacketSize, SizeRange, min_size }
 import ./wire { Header, header_size }
 
@@ -33,7 +33,6 @@ pub type Sender {
   // would take a Sender past 256 bytes.
   first_witness: u32 = 0,
   first_witness_tick: u16 = 0,
-  // This lasts until the working size is no longer in doubt.
   is_in_rounds: Bool = false,
   // The header of every packet that `poll` has returned.
   sent: ProofOnly<List<Header>> = proof_only([]),
@@ -127,45 +126,84 @@ pub fn Sender.poll(edit self, now: MonotonicTime, edit packet: List<u8>) -> Bool
   }
 
   was_in_doubt = @finder.is_in_doubt()
-  var is_new_round = false
-  while @outbox.next_outcome(now, if is_new_round { 0s } else { @wait() }) is some(outcome) {
-    invariant if @finder.is_overdue(now) { (old @finder).is_overdue(now) }
-    invariant @finder.strikes() <= (old @finder).strikes() and @size() == (old self).size()
-
-    match outcome {
-      :arrived(size) => @finder.data_arrived(u16(header_size + size))
-      :lost(size) => {
-        @finder.data_lost(u16(header_size + size))
-        is_new_round = @is_in_rounds
-      }
-    }
-  }
-
-  @is_in_rounds =
-    @finder.is_in_doubt() and (@is_in_rounds or (@finder.has_lost_witness() and @queued() > 0))
+  is_new_round = @collect_outcomes(now)
+  @is_in_rounds = @needs_rounds()
 
   // Each lost window brings a check. If that always went first, it could take a queue's only place.
-  is_new_doubt = @finder.is_in_doubt() and not was_in_doubt
-  first = if is_new_doubt { @outbox.cut(@size() - header_size, @window, now) } else { none }
-  is_probes_turn = first is none and (is_new_round or now >= @probe_deadline())
+  is_data_first = @finder.is_in_doubt() and not was_in_doubt
+  may_probe = is_new_round or now >= @probe_deadline()
 
   packet.clear()
-  if is_probes_turn and @finder.poll(now, @timing) is some(probe) {
-    if probe.size == min_size and not @finder.has_lost_witness() {
-      @first_witness = probe.number
-      @first_witness_tick = tick(now, @timing)
-    }
+  if is_data_first and @send_data(now, edit packet) { return true }
+  if may_probe and @send_probe(now, edit packet) { return true }
+  @send_data(now, edit packet)
+}
 
-    packet.extend(probe_header(@token, probe).encode())
-    packet.grow_to(probe.size, 0)
-    @sent = proof_only(@sent + [probe_header(@token, probe)])
-    return true
+// Tells the finder of each piece that has arrived or is overdue. Returns whether that began a
+// round.
+fn Sender.collect_outcomes(edit self, now: MonotonicTime) -> Bool {
+  claim @follows_by_outcomes(old self, now)
+  claim @outbox.has_nothing_overdue(now, @wait())
+
+  while @outbox.next_outcome(now, @wait()) is some(outcome) {
+    invariant @follows_by_outcomes(old self, now)
+
+    report(edit @finder, outcome)
+    if @is_in_rounds and outcome is :lost(_) {
+      @begin_round(now)
+      return true
+    }
   }
 
-  piece = first else @outbox.cut(@size() - header_size, @window, now) else return false
-  packet.extend(piece_header(@token, piece).encode())
+  false
+}
+
+// Gives up on all that's in flight, however recent, so that it's resent together.
+fn Sender.begin_round(edit self, now: MonotonicTime) {
+  claim @follows_by_outcomes(old self, now)
+  claim @outbox.has_nothing_overdue(now, @wait())
+
+  while @outbox.force_outcome(now) is some(outcome) {
+    invariant @follows_by_outcomes(old self, now)
+
+    report(edit @finder, outcome)
+  }
+}
+
+fn report(edit finder: Finder, outcome: Outcome) {
+  match outcome {
+    :arrived(size) => finder.data_arrived(u16(header_size + size))
+    :lost(size) => finder.data_lost(u16(header_size + size))
+  }
+}
+
+// Rounds begin once a witness is missing with data queued, and last while the size is in doubt.
+fn Sender.needs_rounds(self) -> Bool {
+  @finder.is_in_doubt() and (@is_in_rounds or (@finder.has_lost_witness() and @queued() > 0))
+}
+
+// Adds the finder's next probe to an empty packet, or returns false if none is due.
+fn Sender.send_probe(edit self, now: MonotonicTime, edit packet: List<u8>) -> Bool {
+  probe = @finder.poll(now, @timing) else return false
+  if probe.size == min_size and not @finder.has_lost_witness() {
+    @first_witness = probe.number
+    @first_witness_tick = tick(now, @timing)
+  }
+
+  header = probe_header(@token, probe)
+  packet.extend(header.encode())
+  packet.grow_to(probe.size, 0)
+  @sent = proof_only(@sent + [header])
+  true
+}
+
+// Adds the next piece of data to an empty packet, or returns false if none may be sent.
+fn Sender.send_data(edit self, now: MonotonicTime, edit packet: List<u8>) -> Bool {
+  piece = @outbox.cut(@size() - header_size, @window, now) else return false
+  header = piece_header(@token, piece)
+  packet.extend(header.encode())
   packet.extend(@outbox.buffer.slice(piece.offset, piece.offset + piece.size))
-  @sent = proof_only(@sent + [piece_header(@token, piece)])
+  @sent = proof_only(@sent + [header])
   true
 }
 
@@ -278,6 +316,17 @@ fn piece_header(token: u64, piece: Piece) -> Header {
 
 // Every byte that has been written.
 internal spec fn Sender.written(self) -> [u8] { @outbox.buffer.written }
+
+// Whether no probe has counted as lost or become overdue since `before`, the size is the same, and
+// no piece has been cut.
+spec fn Sender.follows_by_outcomes(self, before: Sender, now: MonotonicTime) -> Bool {
+  @finder.strikes() <= before.finder.strikes()
+    and (not @finder.is_overdue(now) or before.finder.is_overdue(now))
+    and @size() == before.size()
+    and every number: u32 {
+      @outbox.flying(number) is none or @outbox.flying(number) == before.outbox.flying(number)
+    }
+}
 
 // Whether `ack` acknowledges the packet that had this header.
 spec fn is_answer(ack: Header, header: Header) -> Bool {
