@@ -1,7 +1,8 @@
 // A Finder's timing: its deadline, its waits, the pauses in an outage, and late acknowledgments.
 //
 // A path that's slower than the wait looks like an outage, until a probe that was given up is
-// acknowledged after all. There's room to keep one of those, and to time it.
+// acknowledged after all. There's room to keep one of those, and to time it. A Sender keeps two
+// more packets for this, as sender.stet explains.
 //
 // On a slow link a large probe may be late where a witness is prompt. But a link keeps its packets
 // in order, so some late acknowledgment then comes before the witness's. After one of those, the

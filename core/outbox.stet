@@ -3,8 +3,8 @@
 // A piece is cut only when it's about to be sent. If it's lost, its bytes go back in the queue and
 // join their neighbors, so they're recut to whatever size is right by then.
 //
-// The first piece to be given up since any was acknowledged is kept, to be timed. If the path has
-// only slowed, its acknowledgment is the first that will come.
+// The first piece to be given up since any was acknowledged is kept, to be timed. sender.stet says
+// how that fits with the other ways to time a late answer.
 
 must only panic explicitly
 

@@ -5,13 +5,23 @@
 // missing, the sender works in *rounds*. All the data is resent together, which gives the queue a
 // whole wait to drain, and a probe that has come due goes just ahead of it.
 //
-// A long queue has the opposite trouble. It grows with each resent window, so every witness takes
-// longer than the last, and the finder has moved on from each before it's answered. So the sender
-// keeps the first, whose acknowledgment then lengthens the wait and lets the queue drain.
+// When a path gets slower than the wait, every packet is given up before it's answered, so the wait
+// can only grow if a late answer is timed. Three packets are kept for that, each for a case that
+// the others miss. All of them end in `Finder.time_packet`.
+//
+// - The Outbox keeps the first data packet that it gives up. Where data still fits, that one's
+//   answer is the first to come, even if no probe is out.
+// - The Finder keeps one probe that it has given up. That serves where there's no data, or none
+//   fits. In an outage each witness takes the place of the last, which may well be lost.
+// - The Sender keeps the outage's FirstWitness. A long queue grows with each resent window, so
+//   every witness takes longer than the last, and the Finder has moved on from each before it's
+//   answered. The first one's answer then lengthens the wait, and lets the queue drain. It's timed
+//   here only if it isn't the Finder's kept probe, so never twice.
 
 must only panic explicitly
 
 import ./finder { Finder, Probe, Status, Timing }
+import ./first_witness { FirstWitness }
 import ./outbox { Outbox, Outcome, Piece }
 import ./sizes { PacketSize, SizeRange, min_size }
 import ./wire { Header, header_size }
@@ -29,10 +39,7 @@ pub type Sender {
   window: Size,
   finder: Finder,
   internal readonly outbox: Outbox = Outbox.new(),
-  // The first witness since anything arrived, and the `tick` that it was sent in. A whole time
-  // would take a Sender past 256 bytes.
-  first_witness: u32 = 0,
-  first_witness_tick: u16 = 0,
+  first_witness: FirstWitness = FirstWitness.new(),
   is_in_rounds: Bool = false,
   // The header of every packet that `poll` has returned.
   sent: ProofOnly<List<Header>> = proof_only([]),
@@ -40,7 +47,7 @@ pub type Sender {
   claim if @finder.awaited() is some(probe) { @sent.has(probe_header(@token, probe)) }
   claim if @finder.given_up() is some(probe) { @sent.has(probe_header(@token, probe)) }
   claim if @finder.has_lost_witness() or @finder.awaited()?.size == min_size {
-    @sent.has(probe_header(@token, Probe { number: @first_witness, size: min_size }))
+    @sent.has(probe_header(@token, @first_witness.probe()))
   }
   claim every piece: Piece {
     if @outbox.tracks(piece) { @sent.has(piece_header(@token, piece)) }
@@ -185,11 +192,7 @@ fn Sender.needs_rounds(self) -> Bool {
 // Adds the finder's next probe to an empty packet, or returns false if none is due.
 fn Sender.send_probe(edit self, now: MonotonicTime, edit packet: List<u8>) -> Bool {
   probe = @finder.poll(now, @timing) else return false
-  if probe.size == min_size and not @finder.has_lost_witness() {
-    @first_witness = probe.number
-    @first_witness_tick = tick(now, @timing)
-  }
-
+  @first_witness.note_sent(probe, @finder, now, @timing)
   header = probe_header(@token, probe)
   packet.extend(header.encode())
   packet.grow_to(probe.size, 0)
@@ -242,9 +245,8 @@ pub fn Sender.receive(edit self, packet: [u8], now: MonotonicTime) {
   match header.kind {
     :probe_ack => if PacketSize.of(header.size) is some(size) {
       probe = Probe { number: header.number, size }
-      if @is_forgotten_witness(probe) {
-        round_trip = @timing.timeout * Int(tick(now, @timing) -% @first_witness_tick)
-        @finder.time_packet(size, now - round_trip, now, @timing)
+      if @first_witness.send_time(probe, @finder, now, @timing) is some(sent) {
+        @finder.time_packet(size, sent, now, @timing)
       }
 
       _ = @finder.probe_arrived(probe, now, @timing)
@@ -259,18 +261,6 @@ pub fn Sender.receive(edit self, packet: [u8], now: MonotonicTime) {
     }
     :payload | :probe => {}
   }
-}
-
-// Whether this is the first witness of an outage that hasn't ended, and the finder won't time it.
-fn Sender.is_forgotten_witness(self, probe: Probe) -> Bool {
-  probe == Probe { number: @first_witness, size: min_size }
-    and @finder.has_lost_witness()
-    and @finder.given_up() != probe
-}
-
-// Returns the time in whole timeouts, which wraps around long after any wait has ended.
-fn tick(now: MonotonicTime, timing: Timing) -> u16 {
-  u16.wrap((now - MonotonicTime.distant_past()) / timing.timeout)
 }
 
 // Handles a complaint, such as ICMP's "packet too big", that a hop can only carry `limit` bytes.
