@@ -9,7 +9,7 @@
 must only panic explicitly
 
 import ./buffer { Buffer }
-import ./wire { PayloadSize }
+import ./wire { PayloadSize, max_offset }
 
 pub data Piece { number: u32, offset: Size, size: PayloadSize }
 
@@ -222,7 +222,7 @@ fn keep_given_up(edit flights: Deque<Flight>, flight: Flight, confirmed: Size) {
 }
 
 fn requeue(edit resend: Deque<Span>, piece: Piece) {
-  proved require piece.offset + piece.size <= 1 << 56
+  proved require piece.offset + piece.size <= max_offset
 
   var start = piece.offset
   if resend.last() is some(last) and last.end == start {

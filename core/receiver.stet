@@ -3,37 +3,17 @@
 
 must only panic explicitly
 
-import ./sizes { min_size }
-import ./wire { Header, header_size }
-
-// About what it costs to hold a piece, apart from its bytes.
-const piece_overhead = 96
-
-// The largest Size, which no sender's stream can pass.
-const max_offset = 1 << 56
-
-// A piece that came before its turn.
-type Early { offset: Size, bytes: List<u8> }
+import ./holding { Holding }
+import ./wire { Header, header_size, max_offset }
 
 pub type Receiver {
   internal readonly token: u64,
   // How many bytes of the stream have been passed on.
   pub readonly received: Size = 0,
-  early: Heap<Early> = Heap(),
-  // The offset and size of each early piece, so that a copy of one takes no more room.
-  cuts: Set<(Int, Int)> = Set(),
-  held: Size = 0,
-  max_held: Size,
+  early: Holding,
 }
-  claim @held == @early.unordered().sum(piece => piece.bytes.size + piece_overhead)
-  claim @held <= @max_held
-  claim every piece in @early.unordered() { piece.offset + piece.bytes.size <= max_offset }
   // A piece is held only while there's a gap before it.
-  claim every piece in @early.unordered() { piece.offset > @received }
-  claim every cut in @cuts {
-    any piece in @early.unordered() { cut == (piece.offset, piece.bytes.size) }
-  }
-  claim is_heap(@early.items(), comes_first)
+  claim every piece in @early.pieces.unordered() { piece.offset > @received }
   // No byte is dropped once it has been taken in.
   claim every method {
     @token == old @token and @received >= old @received and every at: Int {
@@ -45,7 +25,7 @@ pub type Receiver {
 pub fn Receiver.new(token: u64, max_held: Size = 1 << 20) -> Receiver {
   claim result.received == 0 and every stream: [u8] { result.agrees_with(stream) }
 
-  Receiver { token, max_held }
+  Receiver { token, early: Holding.new(max_held) }
 }
 
 // Handles a packet from the sender, and appends any bytes that are now in order to `output`.
@@ -118,35 +98,14 @@ fn Receiver.accept(edit self, offset: Size, bytes: [u8], edit output: List<u8>) 
   }
 
   if offset + bytes.size > max_offset { return false }
-  if offset > @received {
-    if @cuts.has((offset, bytes.size)) { return true }
-    if @held + bytes.size + piece_overhead > @max_held { return false }
-    if not @is_within_reach(offset, bytes.size) { return false }
-    @held += bytes.size + piece_overhead
-    @early.push(Early { offset, bytes }, comes_first)
-    @cuts.add((offset, bytes.size))
-    return true
-  }
+  if offset > @received { return @early.add(offset, bytes, @received) }
 
   pass_on(edit @received, offset, bytes, edit output)
-  while @early.peek() is some(next) and next.offset <= @received {
-    piece = @early.pop(comes_first) else panic("the heap has a first piece")
-    @cuts.swap_remove((piece.offset, piece.bytes.size))
-    @held -= piece.bytes.size + piece_overhead
+  while @early.take_ready(@received) is some(piece) {
     pass_on(edit @received, piece.offset, piece.bytes, edit output)
   }
 
   true
-}
-
-// Whether there would be room for all the pieces up to this early one. Otherwise pieces from far
-// ahead could fill the memory, and leave none for the near ones that would free it.
-fn Receiver.is_within_reach(self, offset: Size, size: Size) -> Bool {
-  // The missing pieces are taken to be as large as the rest, on average, and no smaller than any
-  // sender's full ones.
-  mean_cost = (@held + size + piece_overhead) / (@early.unordered().size + 1)
-  typical = max(mean_cost - piece_overhead, min_size - header_size)
-  (offset - @received) / typical <= @max_held / (typical + piece_overhead)
 }
 
 // Appends the part of a piece that hasn't been passed on already.
@@ -158,12 +117,11 @@ fn pass_on(edit received: Size, offset: Size, bytes: [u8], edit output: List<u8>
   received = offset + bytes.size
 }
 
-fn comes_first(a: Early, b: Early) -> Bool { a.offset < b.offset }
-
 // Whether the byte at this offset has been passed on, or is being held until its turn.
 internal spec fn Receiver.has(self, at: Int) -> Bool {
-  at < @received
-    or any piece in @early.unordered() { piece.offset <= at < piece.offset + piece.bytes.size }
+  at < @received or any piece in @early.pieces.unordered() {
+    piece.offset <= at < piece.offset + piece.bytes.size
+  }
 }
 
 internal spec fn Receiver.has_all(self, offset: Int, size: Int) -> Bool {
@@ -173,7 +131,7 @@ internal spec fn Receiver.has_all(self, offset: Int, size: Int) -> Bool {
 // Whether all that the receiver has passed on or holds could have come from this stream.
 internal spec fn Receiver.agrees_with(self, stream: [u8]) -> Bool {
   @received <= stream.size
-    and every piece in @early.unordered() { is_part_of(stream, piece.offset, piece.bytes) }
+    and every piece in @early.pieces.unordered() { is_part_of(stream, piece.offset, piece.bytes) }
 }
 
 // Whether any data that a whole packet has under this receiver's token is from the stream.

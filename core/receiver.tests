@@ -1,5 +1,6 @@
 import random
 
+import ./holding { piece_overhead }
 import ./wire { Kind }
 
 const token = 77

@@ -14,6 +14,9 @@ must not panic
 
 pub const header_size = 23
 
+// No stream goes past this, which is the largest Size.
+pub const max_offset = 1 << 56
+
 // How many bytes of the stream one packet can carry.
 pub type PayloadSize = Int where 1 <= it <= 65_535 - header_size
 
