@@ -8,12 +8,15 @@ must not panic
 import ./finder { Finder, Probe, Timing }
 import ./sizes { SizeRange }
 
+// What a Finder has just been told, as far as that bears on urgency.
+type News = data_lost(u16) | data_arrived(u16) | other
+
 pub type Destination {
   pub readonly finder: Finder,
   // The table's numbers for the Finder's awaited probe, and for the one that it has given up.
   awaited_number: u32 = 0,
   given_up_number: u32 = 0,
-  // Whether lost data has put the working size in doubt, and nothing has settled that yet.
+  // Whether it goes in the table's urgent line. `is_urgent_after` is the whole rule.
   pub readonly is_urgent: Bool = false,
   // Every probe that `poll` has returned.
   pub readonly handed_out: ProofOnly<List<Probe>> = proof_only([]),
@@ -40,7 +43,7 @@ pub fn Destination.expire(edit self, now: MonotonicTime, timing: Timing) {
   if now < @finder.deadline() { return }
   @finder.expire(now, timing)
   if @finder.given_up() == awaited { @given_up_number = @awaited_number }
-  @is_urgent = stays_urgent(@is_urgent, @finder)
+  @is_urgent = is_urgent_after(:other, @is_urgent, @finder)
 }
 
 // Returns the next probe under this number, if it's time to send it.
@@ -64,16 +67,12 @@ pub fn Destination.probe_arrived(
   timing: Timing,
 ) -> Bool {
   original = @original(probe) else return false
-  is_believed = @finder.probe_arrived(original, now, timing)
-  @is_urgent = stays_urgent(@is_urgent, @finder)
-  is_believed
+  @tell(:other, (edit finder) => finder.probe_arrived(original, now, timing))
 }
 
 pub fn Destination.probe_refused(edit self, probe: Probe, limit: Int) -> Bool {
   original = @original(probe) else return false
-  is_believed = @finder.probe_refused(original, limit)
-  @is_urgent = stays_urgent(@is_urgent, @finder)
-  is_believed
+  @tell(:other, (edit finder) => finder.probe_refused(original, limit))
 }
 
 pub fn Destination.time_packet(
@@ -87,21 +86,33 @@ pub fn Destination.time_packet(
 }
 
 pub fn Destination.data_arrived(edit self, size: u16) {
-  @finder.data_arrived(size)
-
-  // A full packet confirms the size, even where the Finder still has a check waiting.
-  if size == @finder.size() { @is_urgent = false }
+  @tell(:data_arrived(size), (edit finder) => finder.data_arrived(size))
 }
 
 pub fn Destination.data_lost(edit self, size: u16) {
-  @finder.data_lost(size)
-  if size <= @finder.size() and @finder.has_lost_run() { @is_urgent = true }
+  @tell(:data_lost(size), (edit finder) => finder.data_lost(size))
 }
 
 pub fn Destination.data_refused(edit self, size: u16, limit: Int) -> Bool {
-  is_believed = @finder.data_refused(size, limit)
-  @is_urgent = stays_urgent(@is_urgent, @finder)
-  is_believed
+  @tell(:other, (edit finder) => finder.data_refused(size, limit))
+}
+
+// Passes a report on to the Finder, and then decides whether the destination is urgent.
+fn Destination.tell<R>(edit self, news: News, call: fn(edit Finder) -> R) -> R {
+  answer = call(edit @finder)
+  @is_urgent = is_urgent_after(news, @is_urgent, @finder)
+  answer
+}
+
+// A run of lost data makes a destination urgent, for as long as the Finder's doubt lasts. That ends
+// when the size is confirmed, falls back or is found blocked.
+fn is_urgent_after(news: News, was_urgent: Bool, finder: Finder) -> Bool {
+  match news {
+    :data_lost(size) if size <= finder.size() and finder.has_lost_run() => true
+    // A full packet confirms the size, even where the Finder still has a check waiting.
+    :data_arrived(size) if size == finder.size() => false
+    else => was_urgent and finder.is_in_doubt()
+  }
 }
 
 // Returns the Finder's own version of a probe that was handed out, if it's awaited or kept.
@@ -114,9 +125,6 @@ fn Destination.original(self, probe: Probe) -> Probe? {
     none
   }
 }
-
-// The Finder's doubt ends when the size is confirmed, falls back or is found blocked.
-fn stays_urgent(is_urgent: Bool, finder: Finder) -> Bool { is_urgent and finder.is_in_doubt() }
 
 // Whether at most one probe has counted as lost since `before`, and only one that was out and
 // overdue. The size has then fallen only if that was at least the third of that size in a row, and
