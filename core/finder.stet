@@ -52,11 +52,12 @@ pub type Finder {
   // largest of their sizes.
   unexplained_losses: u8 = 0,
   largest_lost: u16 = 0,
-  // The size of the probe that `given_up` returns, and how many have been sent since, or none if no
-  // probe is kept. As a record with its whole number and `given_up_sent`, it would take a Finder
-  // past 64 bytes.
+  // The size of the probe that `given_up` returns, how many have been sent since, and whether there
+  // is one. As a record with its whole number and `given_up_sent`, it would take a Finder past 64
+  // bytes.
   given_up_size: PacketSize = min_size,
-  given_up_age: u8? = none,
+  given_up_age: u8 = 0,
+  is_given_up_kept: Bool = false,
   // The waits for data and for probes. Small packets can be much faster than a probe, so while
   // there's a size to probe, they only shorten the first.
   stretch: Stretch = 1,
@@ -167,7 +168,7 @@ pub fn Finder.poll(edit self, now: MonotonicTime, timing: Timing = Timing {}) ->
 
   @awaiting = if @search.is_repeating() and not @is_witnessed { :witness } else { :trial }
   @last_number = @last_number +% 1
-  if @given_up_age is some(age) { @given_up_age = age.checked_add(1) }
+  if @given_up_age < u8.max_value() { @given_up_age += 1 } else { @is_given_up_kept = false }
   @set_due(now + @probe_wait(timing), now, timing)
   @awaited()
 }

@@ -131,7 +131,8 @@ fn Finder.take_back_outage(edit self) {
 
 // Returns the one probe that was given up, and whose acknowledgment would still be timed.
 internal fn Finder.given_up(self) -> Probe? {
-  Probe { number: @last_number -% u32(try @given_up_age), size: @given_up_size }
+  if not @is_given_up_kept { return none }
+  Probe { number: @last_number -% u32(@given_up_age), size: @given_up_size }
 }
 
 // Keeps the probe that's being given up, to be timed, if it's a better choice than the one before.
@@ -140,6 +141,7 @@ fn Finder.keep_given_up(edit self, now: MonotonicTime, timing: Timing) {
     @given_up_size = probe.size
     @given_up_sent = @awaited_sent(timing)
     @given_up_age = 0
+    @is_given_up_kept = true
   }
 }
 
@@ -149,8 +151,8 @@ fn Finder.keep_given_up(edit self, now: MonotonicTime, timing: Timing) {
 // if data has arrived since the older was given up, the path was working, and that one is kept for
 // as long as an answer could take.
 fn Finder.should_keep(self, probe: Probe, now: MonotonicTime, timing: Timing) -> Bool {
-  age = @given_up_age else return true
-  is_from_this_outage = @lost_witnesses >= patience and age <= @lost_witnesses
+  if not @is_given_up_kept { return true }
+  is_from_this_outage = @lost_witnesses >= patience and @given_up_age <= @lost_witnesses
   probe.size < @given_up_size
     or @is_witnessed
     or is_from_this_outage
@@ -165,7 +167,7 @@ fn Finder.review_given_up(edit self, size: u16, sent: MonotonicTime) {
     :overtaken => {}
   }
 
-  @given_up_age = none
+  @is_given_up_kept = false
 }
 
 // Returns what a packet's acknowledgment shows of the probe that was given up. Only one at least as
