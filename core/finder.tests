@@ -1,28 +1,6 @@
 import random
 
-// A finder, its clock, and the answers that a slow path has yet to deliver.
-type Rig {
-  finder: Finder = Finder.new(),
-  now: MonotonicTime = MonotonicTime.distant_past(),
-  answers: Deque<(MonotonicTime, Probe)> = Deque(),
-}
-
-fn Rig.answer(edit self, probe: Probe) -> Bool { @finder.probe_arrived(probe, @now, Timing {}) }
-
-// Runs for `span` on a path that carries `path_size`, and returns the sizes that were probed.
-fn Rig.run(edit self, span: Duration, path_size: Int) -> List<Int> {
-  end = @now + span
-  var probed = List<Int>()
-  while @finder.deadline() < end {
-    @now = max(@now, @finder.deadline())
-    probe = @finder.poll(@now) else continue
-    probed.push(probe.size)
-    if probe.size <= path_size { expect @answer(probe) }
-  }
-
-  @now = end
-  probed
-}
+import ./finder_rig { Rig }
 
 test "a lost size is repeated only after something smaller has got through" {
   var rig = Rig {}
@@ -37,8 +15,7 @@ test "a lost size is repeated only after something smaller has got through" {
 fn tries_after_losing_witnesses(lost: Int) -> Int {
   var rig = Rig {}, witnesses = 0, tries = 0
   while rig.finder.status() is :searching {
-    rig.now = max(rig.now, rig.finder.deadline())
-    probe = rig.finder.poll(rig.now) else continue
+    probe = rig.next_probe() else continue
     tries += Int(probe.size == 1401)
     witnesses += Int(probe.size == min_size)
     is_lost = if probe.size == min_size { witnesses <= lost } else { probe.size > 1400 }
@@ -113,8 +90,7 @@ test "a dead path is probed about once a minute, and searched when it comes back
 fn Rig.witness_pauses(edit self, count: Int) -> List<Int> {
   var times = List<MonotonicTime>()
   while times.size < count {
-    @now = max(@now, @finder.deadline())
-    if @finder.poll(@now)?.size == min_size { times.push(@now) }
+    if @next_probe()?.size == min_size { times.push(@now) }
   }
 
   List.filled_by(count - 1, i => (times[i + 1] - times[i]).seconds())
@@ -424,48 +400,20 @@ test "a timeout or a search interval of zero is refused" (timing: Timing) {
   expect timing.timeout > 0s and timing.search_interval > 0s
 }
 
-// Runs for `span` on a path that answers after `round_trip`, and returns the sizes that were
-// probed.
-fn Rig.run_slowly(edit self, span: Duration, path_size: Int, round_trip: Duration) -> List<Int> {
-  end = @now + span
-  var probed = List<Int>()
-  loop {
-    if @answers.first() is some((time, probe)) and time < min(@finder.deadline(), end) {
-      @now = time
-      _ = @answer(probe)
-      _ = @answers.pop_front()
-    } else if @finder.deadline() < end {
-      @now = max(@now, @finder.deadline())
-      probe = @finder.poll(@now) else continue
-      probed.push(probe.size)
-      if probe.size <= path_size { @answers.push_back((@now + round_trip, probe)) }
-    } else {
-      @now = end
-      return probed
-    }
-  }
-}
-
 test "a slow path's size is found in few probes" {
   (round_trip, span) = each((1s, 3m), (1200ms, 3m), (7s, 5m), (30s, 20m), (63s, 25m))
   var rig = Rig {}
-  expect rig.run_slowly(span, 1400, round_trip).size <= 40
+  expect rig.run(span, 1400, round_trip).size <= 40
   expect rig.finder.size() == 1400 and rig.finder.status() == :settled
 }
 
 test "an idle path that's fast again has a short wait after its next search" {
   path_size = each(1400, 1472)
   var rig = Rig {}
-  _ = rig.run_slowly(1h, path_size, 20s)
+  _ = rig.run(1h, path_size, 20s)
   expect rig.finder.wait() == 40s
-  _ = rig.run_slowly(12m, path_size, 40ms)
+  _ = rig.run(12m, path_size, 40ms)
   expect rig.finder.wait() == 1s
-}
-
-// Lets the deadline come, and returns the probe that's then sent.
-fn Rig.next_probe(edit self) -> Probe? {
-  @now = max(@now, @finder.deadline())
-  @finder.poll(@now)
 }
 
 test "a late acknowledgment lengthens the wait, once, and doesn't raise the size" {
@@ -508,7 +456,7 @@ test "an acknowledgment that a later packet has overtaken doesn't lengthen the w
 test "witnesses that were only late aren't background loss" {
   var rig = settled_at(1472)
   rig.lose_data(3, 1472)
-  expect rig.run_slowly(10m, 1300, 20s).count(size => size == 1472) == min_misses
+  expect rig.run(10m, 1300, 20s).count(size => size == 1472) == min_misses
 }
 
 type RoundTripSeconds = Int where 1 <= it < 64
@@ -523,7 +471,7 @@ test "a slow path's size is found, however often data is reported as arrived" (
   var rig = Rig {}
   round_trip = seconds * 1s
   while rig.now < MonotonicTime.distant_past() + 5m + round_trip * 60 {
-    _ = rig.run_slowly(gap * 1s, path_size, round_trip)
+    _ = rig.run(gap * 1s, path_size, round_trip)
     rig.finder.data_arrived(100)
   }
 
@@ -533,7 +481,7 @@ test "a slow path's size is found, however often data is reported as arrived" (
 test "occasional data doesn't keep a slow path's size from being found" {
   var rig = Rig {}
   for _ in 0..120 {
-    _ = rig.run_slowly(10s, 1400, 20s)
+    _ = rig.run(10s, 1400, 20s)
     rig.finder.data_arrived(1200)
   }
 
@@ -545,9 +493,9 @@ fn remembering(size: Int) -> Rig { Rig { finder: Finder.new(remembered: size) } 
 test "on an unchanged path, a remembered size is settled by one probe, in one round trip" {
   size = each(1200, 1201, 1392, 1472)
   var rig = remembering(size)
-  expect rig.run_slowly(40ms, size, 40ms) == [size]
+  expect rig.run(40ms, size, 40ms) == [size]
   expect rig.finder.size() == 1200 and rig.finder.status() == :searching
-  expect rig.run_slowly(1us, size, 40ms) == []
+  expect rig.run(1us, size, 40ms) == []
   expect rig.finder.size() == size and rig.finder.status() == :settled
   expect rig.run(9m, size) == []
 }
@@ -595,14 +543,14 @@ test "a remembered size is still reached if its probe is lost, or there's an out
 
 test "a remembered size costs one probe wherever the round trip is under the timeout" {
   var rig = remembering(1392)
-  expect rig.run_slowly(9m, 1392, each(1us, 500ms, 1s - 1us)) == [1392]
+  expect rig.run(9m, 1392, each(1us, 500ms, 1s - 1us)) == [1392]
   expect rig.finder.size() == 1392 and rig.finder.status() == :settled
 }
 
 test "a remembered size is still reached on a slow path" {
   (round_trip, span) = each((1s, 3m), (7s, 5m), (63s, 10m))
   var rig = remembering(1392)
-  expect rig.run_slowly(span, 1392, round_trip).size <= 40
+  expect rig.run(span, 1392, round_trip).size <= 40
   expect rig.finder.size() == 1392 and rig.finder.status() == :settled
 }
 

@@ -1,4 +1,4 @@
-import ./finder { Finder }
+import ./finder_rig
 
 const start = MonotonicTime.distant_past() + 1h
 const round_trip = 40ms
@@ -54,18 +54,13 @@ fn Rig.is_settled_at(self, key: Str, size: PacketSize) -> Bool {
 
 // Returns the probes that a Finder alone sends in its first minute.
 fn sent_alone(key: Str, path_size: Int) -> List<Sent> {
-  var finder = Finder.new(), now = start, sent = List<Sent>()
-  while finder.deadline() <= start + 1m {
-    now = max(now, finder.deadline())
-    probe = finder.poll(now) else continue
-    sent.push(Sent { key, time: now - start, size: probe.size })
-    if probe.size <= path_size {
-      now += round_trip
-      expect finder.probe_arrived(probe, now, Timing {})
-    }
-  }
-
-  sent
+  var alone = finder_rig.Rig { now: start }
+  sizes = alone.run(1m, path_size, round_trip)
+  List.filled_by(sizes.size, at => Sent {
+    key,
+    time: alone.send_times[at] - start,
+    size: sizes[at],
+  })
 }
 
 test "each destination gets the same probes at the same times as a Finder alone" {
