@@ -5,6 +5,7 @@ import random
 
 import ./core/wire
 import ./pathsize { Finder, Options, Probe, Receiver, Sender, Status, Table, TableOptions, Timing }
+import ./ranges { PathSize, RoundTripTenths }
 
 const start = MonotonicTime.distant_past() + 1h
 
@@ -184,7 +185,7 @@ test "a remembered size is reached on a slow link, and stays" {
   expect rig.was_never_wrong()
 }
 
-test "a fast path with no queue takes as few probes as ever" {
+test "a fast path with no queue takes one probe at the ceiling, and 16 below it" {
   (carries, probes) = each((1472, 1), (1392, 16), (1252, 16))
   var rig = Rig.new(Link { carries, latency: 40ms }, each(Kind.all))
   rig.run(5m)
@@ -219,23 +220,21 @@ fn Rig.write(edit self, size: Int) {
   @written.extend(bytes)
 }
 
-type Carries = Int where 1200 <= it <= 1472
-type Tenths = Int where 1 <= it < 640
-type Percent = Int where 1 <= it <= 100
+type SharePercent = Int where 1 <= it <= 100
 
 // Returns a link on which the ceiling has this round trip, and spends this share of it being sent.
-fn link_of(carries: Int, round_trip: Duration, percent: Percent) -> Link {
+fn link_of(carries: Int, round_trip: Duration, percent: SharePercent) -> Link {
   crossing = round_trip * percent / 100
   speed = (1472 * 1_000_000).ceil_div(crossing.micros())
   Link { carries, speed, latency: round_trip - crossing }
 }
 
 test "any steady link within the limit settles at what it carries, and is never wrong" (
-  carries: Carries,
-  tenths: Tenths,
-  percent: Percent,
+  carries: PathSize,
+  tenths: RoundTripTenths,
+  percent: SharePercent,
   kind: Kind,
-  remembered: Carries?,
+  remembered: PathSize?,
 ) {
   timeout = each(100ms, 1s)
   round_trip = timeout * tenths / 10
@@ -248,22 +247,26 @@ test "any steady link within the limit settles at what it carries, and is never 
 }
 
 type Write { size: u16, pause: u8 }
-type Writes = List<Write> where it.size <= 6
+type Writes = List<Write> where it.size <= 8
+
+// Makes each write, and then runs for its pause, which is in this `unit`.
+fn Rig.write_all(edit self, writes: Writes, unit: Duration) {
+  for write in writes {
+    @write(write.size / 4)
+    @run(unit * Int(write.pause))
+  }
+}
 
 // A Sender's data may hold up its probes for any time at all, even past the limit.
 test "whatever is written, a steady link that loses nothing never has a wrong size" (
-  carries: Carries,
-  tenths: Tenths,
-  percent: Percent,
+  carries: PathSize,
+  tenths: RoundTripTenths,
+  percent: SharePercent,
   writes: Writes,
 ) {
   timing = Timing { search_interval: each(20s, 10m) }
   var rig = Rig.new(link_of(carries, tenths * 100ms, percent), :sender, timing)
-  for write in writes {
-    rig.write(write.size / 4)
-    rig.run(Int(write.pause) * 1s)
-  }
-
+  rig.write_all(writes, 1s)
   rig.run(20m)
   expect rig.was_never_wrong()
 }
@@ -272,7 +275,7 @@ type Speed = Int where 300 <= it <= 3000
 
 // Each message is acknowledged far sooner than a large probe could be.
 test "small messages don't keep a slow link from settling at what it carries" (
-  carries: Carries,
+  carries: PathSize,
   speed: Speed,
 ) {
   var rig = Rig.new(Link { carries, speed, latency: 20ms }, :sender)
@@ -313,31 +316,22 @@ test "behind a short queue, a shrink doesn't stall the stream" {
 type Holds = Int where 1 <= it <= 64
 type Doublings = Int where 0 <= it <= 8
 type Latency = Int where 1 <= it <= 200
-type Burst { size: u16, pause_ms: u8 }
-type Bursts = List<Burst> where it.size <= 8
 
-fn Rig.write_bursts(edit self, bursts: Bursts) {
-  for burst in bursts {
-    @write(burst.size / 4)
-    @run(Int(burst.pause_ms) * 1ms)
-  }
-}
-
-// Each burst is resent at its own times, and some may be on their way when the path shrinks.
+// Each write is resent at its own times, and some may be on their way when the path shrinks.
 test "however its own data fills a short queue, a sender notices a shrink" (
-  carries: Carries,
+  carries: PathSize,
   holds: Holds,
   doublings: Doublings,
   latency_ms: Latency,
-  before: Bursts,
-  after: Bursts,
+  before: Writes,
+  after: Writes,
 ) {
   set_time_limit(120s)
   speed = 4000 << doublings
   var rig = shrunken(Link { carries: 1472, speed, latency: latency_ms * 1ms, holds })
-  rig.write_bursts(before)
+  rig.write_all(before, 1ms)
   rig.link.carries = carries
-  rig.write_bursts(after)
+  rig.write_all(after, 1ms)
   rig.write(3000)  // Only full packets can show that the path has shrunk.
 
   time_to_drain = 1s * holds * 1472 / speed
@@ -447,12 +441,12 @@ test "a search settles and rests, though the interval is no longer than the wait
 type IntervalTenths = Int where 1 <= it <= 1000
 
 test "whatever the interval and the link, each search ends, and then rests for just that long" (
-  carries: Carries,
-  tenths: Tenths,
-  percent: Percent,
+  carries: PathSize,
+  tenths: RoundTripTenths,
+  percent: SharePercent,
   interval: IntervalTenths,
   kind: Kind,
-  remembered: Carries?,
+  remembered: PathSize?,
 ) {
   timing = Timing { search_interval: interval * 100ms }
   link = link_of(if each(true, false) { carries } else { 1472 }, tenths * 100ms, percent)

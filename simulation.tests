@@ -1,6 +1,7 @@
 import ./core/loss { max_misses }
 import ./core/wait { max_stretch }
 import ./pathsize { SizeRange, Timing }
+import ./ranges { PathSize, RoundTripTenths }
 import ./route { Complaints, Hop, Tunnel }
 
 // A path that carries `capacity`, because of two nested tunnels that both treat complaints alike.
@@ -245,11 +246,16 @@ test "the size of a new path that's slower than the timeout is found" {
   expect simulation.probe_count() <= 40
 }
 
-// Round trips are in tenths of the timeout, and the length of a phase is in timeouts.
-type Tenths = Int where 1 <= it < 640
-type Phase { capacity: Capacity, round_trip: Tenths, loss: Percent, writes: u16, length: u8 }
+// The length of a phase is in timeouts.
+type Phase {
+  capacity: Capacity,
+  round_trip: RoundTripTenths,
+  loss: Percent,
+  writes: u16,
+  length: u8,
+}
+
 type Phases = List<Phase> where it.size <= 3
-type UsableCapacity = Int where 1200 <= it <= 1472
 
 // Goes through the phases, and returns what was written.
 fn Simulation.endure(edit self, phases: Phases, timeout: Duration) -> List<u8> {
@@ -275,8 +281,8 @@ fn time_to_doubt(phases: Phases, timeout: Duration) -> Duration {
 
 test "whatever came before, data moves and the size is found at a pace that suits the round trip" (
   phases: Phases,
-  capacity: UsableCapacity,
-  tenths: Tenths,
+  capacity: PathSize,
+  tenths: RoundTripTenths,
   seed: Int,
 ) {
   timeout = [100ms, 1s, 3s][seed.floor_mod(3)]
@@ -307,7 +313,7 @@ type MessageSize = u16 where it > 0
 
 test "once a message has crossed a route, whatever its round trip, the next is sent only once" (
   phases: Phases,
-  tenths: Tenths,
+  tenths: RoundTripTenths,
   sizes: (MessageSize, MessageSize),
   seed: Int,
 ) {
@@ -323,7 +329,7 @@ test "once a message has crossed a route, whatever its round trip, the next is s
   expect simulation.carries(sizes.1, 3m) and simulation.data_count == expected
 }
 
-test "once a slow path is fast again, a shrink is noticed as quickly as ever" {
+test "once a slow path is fast again, data gets past a shrink within ten seconds" {
   var simulation = Simulation.new(slow(1472, 20s), 1)
   simulation.run(1h)
   expect simulation.sender.size() == 1472 and simulation.sender.wait() == 40s
@@ -438,7 +444,7 @@ fn Simulation.misses_before_fallback(edit self) -> Int? {
 // Late packets aren't counted as arrivals, so the fair comparison is with a route that carried
 // none. One late probe does count as lost, which can cost one more.
 test "a route that was slow but lost nothing seems hardly more lossy than an unused one" (
-  tenths: Tenths,
+  tenths: RoundTripTenths,
   size: MessageSize,
 ) {
   var unused = at_ceiling(), slowed = at_ceiling()

@@ -1,6 +1,7 @@
 import random
 
 import ./finder_rig { Rig }
+import /ranges { PathSize }
 
 test "a lost size is repeated only after something smaller has got through" {
   var rig = Rig {}
@@ -286,7 +287,6 @@ test "frequent checks don't put off the search for a larger size" {
   expect rig.finder.size() == 1472
 }
 
-type PathSize = Int where 1200 <= it <= 1472
 type News = nothing | lost_run | full_packet | small_packet
 type Pattern = List<News> where 1 <= it.size <= 40
 
@@ -612,8 +612,8 @@ test "small data doesn't shorten a probe's wait, and a full packet does" {
 }
 
 type Ending = answer | give_up | complaint | full_packet | lost_run
-type Moves = List<(Ending, Tenths)>
-type Tenths = Int where 0 <= it <= 9
+type Moves = List<(Ending, Delay)>
+type Delay = Int where 0 <= it <= 9  // In tenths of the timeout, so the probe is still awaited.
 type Width = u16 where it <= 3
 
 // The range is narrow, so that searches often end.
@@ -624,10 +624,10 @@ test "however a search ends, the next is at least an interval later, and at most
   timing = Timing { search_interval: each(500ms, 1m) }
   var finder = Finder.new(SizeRange { ceiling: 1200 + width })
   var now = MonotonicTime.distant_past()
-  for (ending, tenths) in moves {
+  for (ending, delay) in moves {
     now = max(now, finder.deadline())
     probe = finder.poll(now, timing) else continue
-    now += tenths * 100ms
+    now += delay * 100ms
     match ending {
       :answer => _ = finder.probe_arrived(probe, now, timing)
       :give_up => now = finder.deadline()

@@ -1,0 +1,7 @@
+// The ranges that generated tests in more than one file draw from.
+
+// What a path carries, within the default range.
+pub type PathSize = Int where 1200 <= it <= 1472
+
+// A round trip in tenths of the timeout, up to the longest that's allowed.
+pub type RoundTripTenths = Int where 1 <= it < 640
