@@ -1,20 +1,13 @@
 // Checks that an idle Sender stays small in a built program. The test in pathsize.tests can't
 // see this, since `bytes.memory_size` leaves out the spare room in a list or a queue.
 
-import io
 import pathsize { Receiver, Sender }
+import ./memory_use { report_skipped, resident_bytes }
 
 const count = 20_000
 
 // A Sender takes 240 bytes, and the rest allows for the allocator's own growth.
 const max_bytes_each = 400
-
-// Returns none on a system that doesn't report it this way.
-fn resident_bytes() -> Int? {
-  status = io.read("/proc/self/status") catch io.Error { reason: :missing, .. } { return none }
-  line = try status.utf8_lossy().lines().first_where(line => line.starts_with("VmRSS:"))
-  1024 * try (try line.words().get(1)).to_int()
-}
 
 // Sends a window of data, and loses every other packet at first, so that each queue has been used.
 fn used_sender(bytes: [u8]) -> Sender {
@@ -38,7 +31,7 @@ fn main() -> u8 {
   bytes = List.filled(64 * 1024, u8(7))
   _ = used_sender(bytes)
   before = resident_bytes() else {
-    if Env.get("SKIP_FILE") is some(path) { io.save("{path}", "memory can't be measured here") }
+    report_skipped()
     return 0
   }
 

@@ -1,7 +1,7 @@
 // Checks a table's time and memory at a million destinations, in a built program.
 
-import io
 import pathsize { Budget, Probe, Table, TableOptions }
+import ./memory_use { peak_bytes, report_skipped }
 
 const count = 1_000_000
 const max_bytes_each = 256
@@ -15,13 +15,6 @@ fn address_of(number: Int) -> Address {
   address.store_be64(0, 0x2001_0db8_0000_0000)
   address.store_be64(8, u64(number))
   address
-}
-
-// The most memory that the program has had so far, or none on a system that doesn't report it.
-fn peak_bytes() -> Int? {
-  status = io.read("/proc/self/status") catch io.Error { reason: :missing, .. } { return none }
-  line = try status.utf8_lossy().lines().first_where(line => line.starts_with("VmHWM:"))
-  1024 * try (try line.words().get(1)).to_int()
 }
 
 // Runs until `end` on paths that carry 1392 bytes, and returns how many probes were handed out.
@@ -94,7 +87,7 @@ fn main() -> u8 {
   if resumed != count or resuming_probes != count { return 1 }
 
   (some(first), some(peak)) = (before, peak_bytes()) else {
-    if Env.get("SKIP_FILE") is some(path) { io.save("{path}", "memory can't be measured here") }
+    report_skipped()
     return 0
   }
 
