@@ -44,3 +44,15 @@ pub fn Rig.run(edit self, span: Duration, path_size: Int, round_trip: Duration =
     }
   }
 }
+
+// Returns a rig that has found `path_size`, and has seen enough data arrive to trust the path.
+pub fn settled_at(path_size: Int) -> Rig {
+  var rig = Rig {}
+  _ = rig.run(1m, path_size)
+  for _ in 0..255 { rig.finder.data_arrived(rig.finder.size()) }
+  rig
+}
+
+pub fn Rig.lose_data(edit self, count: Int, size: u16) {
+  for _ in 0..count { @finder.data_lost(size) }
+}
