@@ -161,6 +161,44 @@ fn Rig.was_never_wrong(self) -> Bool {
   })
 }
 
+fn Rig.write(edit self, size: Int) {
+  var rng = random.new(@written.size)
+  bytes = rng.bytes(size)
+  if edit @client is :sender(sender) { sender.write(bytes) }
+  @written.extend(bytes)
+}
+
+type Write { size: u16, pause: u8 }
+type Writes = List<Write> where it.size <= 8
+
+// Makes each write, and then runs for its pause, which is in this `unit`.
+fn Rig.write_all(edit self, writes: Writes, unit: Duration) {
+  for write in writes {
+    @write(write.size / 4)
+    @run(unit * Int(write.pause))
+  }
+}
+
+type SharePercent = Int where 1 <= it <= 100
+
+type Speed = Int where 300 <= it <= 3000
+
+// Returns a link on which the ceiling has this round trip, and spends this share of it being sent.
+fn link_of(carries: Int, round_trip: Duration, percent: SharePercent) -> Link {
+  crossing = round_trip * percent / 100
+  speed = (1472 * 1_000_000).ceil_div(crossing.micros())
+  Link { carries, speed, latency: round_trip - crossing }
+}
+
+// ## Finding the size
+
+test "a fast path with no queue takes one probe at the ceiling, and 16 below it" {
+  (carries, probes) = each((1472, 1), (1392, 16), (1252, 16))
+  var rig = Rig.new(Link { carries, latency: 40ms }, each(Kind.all))
+  rig.run(5m)
+  expect rig.is_settled_at(carries) and rig.probes.size == probes
+}
+
 test "a slow link settles at what it carries, and stays there" {
   (link, timeout) = each(
     (Link { carries: 1472, speed: 600, latency: 40ms }, 1s),
@@ -185,12 +223,53 @@ test "a remembered size is reached on a slow link, and stays" {
   expect rig.was_never_wrong()
 }
 
-test "a fast path with no queue takes one probe at the ceiling, and 16 below it" {
-  (carries, probes) = each((1472, 1), (1392, 16), (1252, 16))
-  var rig = Rig.new(Link { carries, latency: 40ms }, each(Kind.all))
-  rig.run(5m)
-  expect rig.is_settled_at(carries) and rig.probes.size == probes
+test "any steady link within the limit settles at what it carries, and is never wrong" (
+  carries: PathSize,
+  tenths: RoundTripTenths,
+  percent: SharePercent,
+  kind: Kind,
+  remembered: PathSize?,
+) {
+  timeout = each(100ms, 1s)
+  round_trip = timeout * tenths / 10
+  link = link_of(carries, round_trip, percent)
+  var rig = Rig.new(link, kind, Timing { timeout }, remembered.map(size => max(size, carries)))
+  rig.run(timeout * 100 + round_trip * 60)
+  expect rig.history.any(state => state.status is :settled)
+  rig.run(2h)
+  expect rig.was_never_wrong()
 }
+
+// A Sender's data may hold up its probes for any time at all, even past the limit.
+test "whatever is written, a steady link that loses nothing never has a wrong size" (
+  carries: PathSize,
+  tenths: RoundTripTenths,
+  percent: SharePercent,
+  writes: Writes,
+) {
+  timing = Timing { search_interval: each(20s, 10m) }
+  var rig = Rig.new(link_of(carries, tenths * 100ms, percent), :sender, timing)
+  rig.write_all(writes, 1s)
+  rig.run(20m)
+  expect rig.was_never_wrong()
+}
+
+// Each message is acknowledged far sooner than a large probe could be.
+test "small messages don't keep a slow link from settling at what it carries" (
+  carries: PathSize,
+  speed: Speed,
+) {
+  var rig = Rig.new(Link { carries, speed, latency: 20ms }, :sender)
+  pause = 1s * 200 / speed
+  while rig.now < start + 15m {
+    rig.write(10)
+    rig.run(pause)
+  }
+
+  expect rig.was_never_wrong() and rig.history.any(state => state.status is :settled)
+}
+
+// ## Periodic searches
 
 test "a periodic search of an unchanged path takes seven probes, and leaves the size alone" {
   var rig = Rig.new(Link { carries: 1392, latency: 40ms }, :sender)
@@ -213,80 +292,45 @@ test "if complaints understate the limit, the size gains a byte in each periodic
   }
 }
 
-fn Rig.write(edit self, size: Int) {
-  var rng = random.new(@written.size)
-  bytes = rng.bytes(size)
-  if edit @client is :sender(sender) { sender.write(bytes) }
-  @written.extend(bytes)
+// Returns how long each search rested before the next probe, or has rested so far.
+fn Rig.rests(self) -> List<Duration> {
+  ends = @history.filter(state => state.status is :settled).map(state => state.since)
+  ends.map(end => (@probes.first_where(probe => probe.time >= end)?.time else @now) - end)
 }
 
-type SharePercent = Int where 1 <= it <= 100
+test "a search settles and rests, though the interval is no longer than the wait" {
+  (carries, latency, timing, settles_in) = each(
+    (1400, 30s, Timing { search_interval: 1m }, 30m),
+    (1400, 40ms, Timing { timeout: 15s, search_interval: 15s }, 5m),
+    (1472, 30s, Timing { search_interval: 15s }, 10m),
+  )
 
-// Returns a link on which the ceiling has this round trip, and spends this share of it being sent.
-fn link_of(carries: Int, round_trip: Duration, percent: SharePercent) -> Link {
-  crossing = round_trip * percent / 100
-  speed = (1472 * 1_000_000).ceil_div(crossing.micros())
-  Link { carries, speed, latency: round_trip - crossing }
+  var rig = Rig.new(Link { carries, latency }, each(Kind.all), timing)
+  rig.run(settles_in)
+  expect rig.history.any(state => state.status is :settled) and rig.was_never_wrong()
+  rig.run(timing.search_interval)
+  expect rig.rests()[0] >= timing.search_interval
 }
 
-test "any steady link within the limit settles at what it carries, and is never wrong" (
+type IntervalTenths = Int where 1 <= it <= 1000
+
+test "whatever the interval and the link, each search ends, and then rests for just that long" (
   carries: PathSize,
   tenths: RoundTripTenths,
   percent: SharePercent,
+  interval: IntervalTenths,
   kind: Kind,
   remembered: PathSize?,
 ) {
-  timeout = each(100ms, 1s)
-  round_trip = timeout * tenths / 10
-  link = link_of(carries, round_trip, percent)
-  var rig = Rig.new(link, kind, Timing { timeout }, remembered.map(size => max(size, carries)))
-  rig.run(timeout * 100 + round_trip * 60)
-  expect rig.history.any(state => state.status is :settled)
-  rig.run(2h)
-  expect rig.was_never_wrong()
+  timing = Timing { search_interval: interval * 100ms }
+  link = link_of(if each(true, false) { carries } else { 1472 }, tenths * 100ms, percent)
+  var rig = Rig.new(link, kind, timing, remembered)
+  rig.run(10m + tenths * 10s)
+  rests = rig.rests()
+  expect rests.size >= 3 and rests[..rests.size - 1].all(rest => rest == timing.search_interval)
 }
 
-type Write { size: u16, pause: u8 }
-type Writes = List<Write> where it.size <= 8
-
-// Makes each write, and then runs for its pause, which is in this `unit`.
-fn Rig.write_all(edit self, writes: Writes, unit: Duration) {
-  for write in writes {
-    @write(write.size / 4)
-    @run(unit * Int(write.pause))
-  }
-}
-
-// A Sender's data may hold up its probes for any time at all, even past the limit.
-test "whatever is written, a steady link that loses nothing never has a wrong size" (
-  carries: PathSize,
-  tenths: RoundTripTenths,
-  percent: SharePercent,
-  writes: Writes,
-) {
-  timing = Timing { search_interval: each(20s, 10m) }
-  var rig = Rig.new(link_of(carries, tenths * 100ms, percent), :sender, timing)
-  rig.write_all(writes, 1s)
-  rig.run(20m)
-  expect rig.was_never_wrong()
-}
-
-type Speed = Int where 300 <= it <= 3000
-
-// Each message is acknowledged far sooner than a large probe could be.
-test "small messages don't keep a slow link from settling at what it carries" (
-  carries: PathSize,
-  speed: Speed,
-) {
-  var rig = Rig.new(Link { carries, speed, latency: 20ms }, :sender)
-  pause = 1s * 200 / speed
-  while rig.now < start + 15m {
-    rig.write(10)
-    rig.run(pause)
-  }
-
-  expect rig.was_never_wrong() and rig.history.any(state => state.status is :settled)
-}
+// ## A shrink behind a queue
 
 // Returns a Sender that has settled at 1472 on this link, which then carries what it says.
 fn shrunken(link: Link) -> Rig {
@@ -384,6 +428,8 @@ test "a shrink behind a long queue takes the same time, wherever the clock start
   expect times.size == 1
 }
 
+// ## A blocked path
+
 // Returns a Sender that has found its path to be below the floor.
 fn blocked() -> Rig {
   var rig = Rig.new(Link { carries: 1100, latency: 40ms }, :sender)
@@ -416,42 +462,4 @@ test "small messages that are lost on a blocked path are joined, and wait for it
   rig.link.carries = 1472
   rig.run(5s)
   expect rig.output == rig.written and rig.is_settled_at(1472)
-}
-
-// Returns how long each search rested before the next probe, or has rested so far.
-fn Rig.rests(self) -> List<Duration> {
-  ends = @history.filter(state => state.status is :settled).map(state => state.since)
-  ends.map(end => (@probes.first_where(probe => probe.time >= end)?.time else @now) - end)
-}
-
-test "a search settles and rests, though the interval is no longer than the wait" {
-  (carries, latency, timing, settles_in) = each(
-    (1400, 30s, Timing { search_interval: 1m }, 30m),
-    (1400, 40ms, Timing { timeout: 15s, search_interval: 15s }, 5m),
-    (1472, 30s, Timing { search_interval: 15s }, 10m),
-  )
-
-  var rig = Rig.new(Link { carries, latency }, each(Kind.all), timing)
-  rig.run(settles_in)
-  expect rig.history.any(state => state.status is :settled) and rig.was_never_wrong()
-  rig.run(timing.search_interval)
-  expect rig.rests()[0] >= timing.search_interval
-}
-
-type IntervalTenths = Int where 1 <= it <= 1000
-
-test "whatever the interval and the link, each search ends, and then rests for just that long" (
-  carries: PathSize,
-  tenths: RoundTripTenths,
-  percent: SharePercent,
-  interval: IntervalTenths,
-  kind: Kind,
-  remembered: PathSize?,
-) {
-  timing = Timing { search_interval: interval * 100ms }
-  link = link_of(if each(true, false) { carries } else { 1472 }, tenths * 100ms, percent)
-  var rig = Rig.new(link, kind, timing, remembered)
-  rig.run(10m + tenths * 10s)
-  rests = rig.rests()
-  expect rests.size >= 3 and rests[..rests.size - 1].all(rest => rest == timing.search_interval)
 }

@@ -10,6 +10,15 @@ fn tunneled(capacity: Int, complaints: Complaints = :swallows) -> Route {
   Route { hops: [Hop { limit: u16(capacity + 110), tunnels }] }
 }
 
+fn lossy(route: Route, loss: F64) -> Route {
+  Route { ..route, loss, jitter: 30ms, duplication: 0.02 }
+}
+
+// A silent path that carries `capacity`.
+fn slow(capacity: Int, round_trip: Duration) -> Route {
+  Route { ..tunneled(capacity), delay: round_trip / 2 }
+}
+
 fn stream(size: Int) -> List<u8> {
   var rng = random.new(size)
   rng.bytes(size)
@@ -18,6 +27,24 @@ fn stream(size: Int) -> List<u8> {
 fn Simulation.sizes(self) -> List<Int> {
   @log.filter_map(entry => if entry.event is :size_changed(size) { size } else { none })
 }
+
+// Returns a simulation that has settled at 1472, on a path with a round trip of 40 ms.
+fn at_ceiling(timeout: Duration = 1s, seed: Int = 1) -> Simulation {
+  options = Options { timing: Timing { timeout } }
+  var simulation = Simulation.new(tunneled(1472), seed, options)
+  simulation.run(1m)
+  expect simulation.sender.size() == 1472 and simulation.sender.status() == :settled
+  simulation
+}
+
+// Writes `size` bytes, lets `span` pass, and returns whether just those bytes arrived.
+fn Simulation.carries(edit self, size: Int, span: Duration) -> Bool {
+  @sender.write(stream(size))
+  @run(span)
+  @output.take() == stream(size)
+}
+
+// ## Finding the size
 
 test "the size is found through tunnels, whatever they do with complaints" {
   for complaints in Complaints.all {
@@ -29,6 +56,26 @@ test "the size is found through tunnels, whatever they do with complaints" {
     }
   }
 }
+
+test "the smallest and the largest sizes work" {
+  options = Options { range: SizeRange { floor: 32, ceiling: 65_535 } }
+  limit: u16 = each(32, 33, 65_534, 65_535)
+  var simulation = Simulation.new(Route { hops: [Hop { limit, is_silent: true }] }, 1, options)
+  simulation.run(1m)
+  simulation.sender.write(stream(140_000))
+  simulation.run(1s)
+  expect simulation.sender.size() == limit and simulation.output == stream(140_000)
+}
+
+test "a route that grows back is found again" {
+  var simulation = Simulation.new(tunneled(1300, each(Complaints.all)), 1)
+  simulation.run(1m)
+  simulation.route = tunneled(1450)
+  simulation.run(11m)
+  expect simulation.sender.size() == 1450
+}
+
+// ## Shrinks and blocked paths
 
 test "when the route shrinks in the middle of a transfer, the sender falls back and finishes" {
   var simulation = Simulation.new(tunneled(1472), 1)
@@ -59,14 +106,6 @@ test "an idle sender notices that its route has shrunk" {
   expect simulation.sender.size() == 1300
 }
 
-test "a route that grows back is found again" {
-  var simulation = Simulation.new(tunneled(1300, each(Complaints.all)), 1)
-  simulation.run(1m)
-  simulation.route = tunneled(1450)
-  simulation.run(11m)
-  expect simulation.sender.size() == 1450
-}
-
 test "a route below the floor blocks the stream, which resumes when the route recovers" {
   var simulation = Simulation.new(tunneled(1000, each(Complaints.all)), 1)
   simulation.sender.write(stream(10_000))
@@ -87,9 +126,7 @@ test "a route that's below the floor from the start is blocked, even with nothin
   expect simulation.sender.status() == :blocked
 }
 
-fn lossy(route: Route, loss: F64) -> Route {
-  Route { ..route, loss, jitter: 30ms, duplication: 0.02 }
-}
+// ## Loss and outages
 
 test "with 5% lost each way, the exact size is still found in under 25 probes on average" {
   var probes = 0
@@ -151,14 +188,16 @@ test "an outage in the middle of a transfer doesn't lower the size" {
   expect simulation.sizes() == [1472] and simulation.output == stream(500_000)
 }
 
-test "the smallest and the largest sizes work" {
-  options = Options { range: SizeRange { floor: 32, ceiling: 65_535 } }
-  limit: u16 = each(32, 33, 65_534, 65_535)
-  var simulation = Simulation.new(Route { hops: [Hop { limit, is_silent: true }] }, 1, options)
-  simulation.run(1m)
-  simulation.sender.write(stream(140_000))
-  simulation.run(1s)
-  expect simulation.sender.size() == limit and simulation.output == stream(140_000)
+test "an outage doesn't leave a fast path with a long wait" {
+  var simulation = at_ceiling()
+  simulation.route.loss = 1.0
+  simulation.sender.write(stream(100_000))
+  simulation.run(100s)
+  simulation.route.loss = 0.0
+  simulation.run(10s)
+  expect simulation.output.take() == stream(100_000)
+  simulation.route = tunneled(1300)
+  expect simulation.carries(100_000, 10s)
 }
 
 type Capacity = Int where 1150 <= it <= 1500
@@ -207,26 +246,7 @@ test "whatever the path does, the stream arrives intact and the size is found" (
   }
 }
 
-// A silent path that carries `capacity`.
-fn slow(capacity: Int, round_trip: Duration) -> Route {
-  Route { ..tunneled(capacity), delay: round_trip / 2 }
-}
-
-// Returns a simulation that has settled at 1472, on a path with a round trip of 40 ms.
-fn at_ceiling(timeout: Duration = 1s, seed: Int = 1) -> Simulation {
-  options = Options { timing: Timing { timeout } }
-  var simulation = Simulation.new(tunneled(1472), seed, options)
-  simulation.run(1m)
-  expect simulation.sender.size() == 1472 and simulation.sender.status() == :settled
-  simulation
-}
-
-// Writes `size` bytes, lets `span` pass, and returns whether just those bytes arrived.
-fn Simulation.carries(edit self, size: Int, span: Duration) -> Bool {
-  @sender.write(stream(size))
-  @run(span)
-  @output.take() == stream(size)
-}
+// ## Slow routes
 
 test "a route that's both smaller and slower than the timeout doesn't stall the stream" {
   (timeout, round_trip, arrives_in, is_found_in) =
@@ -339,18 +359,6 @@ test "once a slow path is fast again, data gets past a shrink within ten seconds
   expect simulation.carries(100_000, 10s)
 }
 
-test "an outage doesn't leave a fast path with a long wait" {
-  var simulation = at_ceiling()
-  simulation.route.loss = 1.0
-  simulation.sender.write(stream(100_000))
-  simulation.run(100s)
-  simulation.route.loss = 0.0
-  simulation.run(10s)
-  expect simulation.output.take() == stream(100_000)
-  simulation.route = tunneled(1300)
-  expect simulation.carries(100_000, 10s)
-}
-
 type FastTenths = Int where 1 <= it <= 5
 
 test "whatever came before, a fast path's wait comes back to the timeout, and loss leaves it there" (
@@ -372,6 +380,37 @@ test "whatever came before, a fast path's wait comes back to the timeout, and lo
     expect simulation.sender.wait() == 1s
   }
 }
+
+test "a spell on a slow route isn't taken for loss, which would hold up the next fallback" {
+  var simulation = at_ceiling()
+  simulation.route = slow(1472, 18100ms)
+  expect simulation.carries(1, 46s)
+  simulation.route = slow(1200, 1200ms)
+  expect simulation.carries(5000, 480s)
+}
+
+// Shrinks the route, and returns how many probes are swallowed before the size falls.
+fn Simulation.misses_before_fallback(edit self) -> Int? {
+  @route = tunneled(1300)
+  @log.clear()
+  expect @carries(100_000, 5m)
+  fall = try @log.find_where(entry => entry.event is :size_changed(_))
+  @log[..fall].count(entry => entry.event is :probe_sent(_, :vanishes))
+}
+
+// Late packets aren't counted as arrivals, so the fair comparison is with a route that carried
+// none. One late probe does count as lost, which can cost one more.
+test "a route that was slow but lost nothing seems hardly more lossy than an unused one" (
+  tenths: RoundTripTenths,
+  size: MessageSize,
+) {
+  var unused = at_ceiling(), slowed = at_ceiling()
+  slowed.route = slow(1472, tenths * 100ms)
+  expect slowed.carries(size, 5m)
+  expect try slowed.misses_before_fallback() <= 1 + try unused.misses_before_fallback()
+}
+
+// ## Stray acknowledgments
 
 // Gives the sender an acknowledgment of our own, under the token that a seed of 1 leads to.
 fn Simulation.inject(edit self, kind: wire.Kind, size: u16, number: u32) {
@@ -424,34 +463,7 @@ test "acknowledgments of packets that were never sent don't change what's sent, 
   expect fooled.log == plain.log and fooled.output == stream(100_000)
 }
 
-test "a spell on a slow route isn't taken for loss, which would hold up the next fallback" {
-  var simulation = at_ceiling()
-  simulation.route = slow(1472, 18100ms)
-  expect simulation.carries(1, 46s)
-  simulation.route = slow(1200, 1200ms)
-  expect simulation.carries(5000, 480s)
-}
-
-// Shrinks the route, and returns how many probes are swallowed before the size falls.
-fn Simulation.misses_before_fallback(edit self) -> Int? {
-  @route = tunneled(1300)
-  @log.clear()
-  expect @carries(100_000, 5m)
-  fall = try @log.find_where(entry => entry.event is :size_changed(_))
-  @log[..fall].count(entry => entry.event is :probe_sent(_, :vanishes))
-}
-
-// Late packets aren't counted as arrivals, so the fair comparison is with a route that carried
-// none. One late probe does count as lost, which can cost one more.
-test "a route that was slow but lost nothing seems hardly more lossy than an unused one" (
-  tenths: RoundTripTenths,
-  size: MessageSize,
-) {
-  var unused = at_ceiling(), slowed = at_ceiling()
-  slowed.route = slow(1472, tenths * 100ms)
-  expect slowed.carries(size, 5m)
-  expect try slowed.misses_before_fallback() <= 1 + try unused.misses_before_fallback()
-}
+// ## Large windows
 
 fn jittery(window: Size) -> Simulation {
   var simulation =

@@ -37,6 +37,8 @@ fn Sender.acts_like(self, other: Sender) -> Bool {
   a.finder == b.finder and a.flush() == b.flush() and a.flush(1s) == b.flush(1s)
 }
 
+// ## Sending
+
 test "data goes at the floor's size beside the first probe, which is only padding" {
   var sender = Sender.new(token)
   sender.write(stream(3000))
@@ -56,12 +58,53 @@ test "lost data is recut larger if the size has risen" {
   expect sizes_of(packets) == [1472, 574] and sender.deliver(packets) == stream(2000)
 }
 
+test "whatever the options, a new sender sends data at once" (options: Options) {
+  var sender = Sender.new(token, options)
+  sender.write(stream(1))
+  expect sender.deliver(sender.flush()) == stream(1)
+}
+
 test "a sender with nothing to do sleeps until its next search" {
   var sender = at_ceiling()
   sender.write(stream(10))
   _ = sender.deliver(sender.flush())
   expect sender.flush() == [] and sender.deadline() == start + 10m
 }
+
+test "the deadline has passed whenever there's something to send or to note" {
+  var sender = at_ceiling()
+  sender.write(stream(3000))
+  expect sender.deadline() <= start
+  packets = sender.flush(5s)
+  expect sender.deadline() == start + 6s
+  _ = sender.deliver(packets[..1], 5s)
+  expect sender.deadline() <= start
+  expect sender.flush(5s) == [] and sender.deadline() == start + 6s
+
+  // Once the probe of the floor is out, the recut data is all that's due.
+  var probe = List<u8>()
+  expect sender.receive_complaint(packets[1], 1200) and sender.poll(start + 5s, edit probe)
+  expect wire.decode(probe)?.kind == :probe and sender.finder.deadline() == start + 6s
+  expect sender.deadline() <= start
+}
+
+test "once a witness is lost, all data is resent together, just behind the next probe" {
+  var sender = at_ceiling()
+  sender.write(stream(10 * 1449))
+  for second in 0..=3 { _ = sender.flush(second * 1s) }
+  sender.write(stream(1449))
+  expect sizes_of(sender.flush(3500ms)) == [1472]
+  witness = sender.flush(4s)
+  expect sizes_of(witness) == [32] + List.filled(11, 1472)
+
+  // The next check follows the witness's answer at once, so its wait ends between two rounds.
+  _ = sender.deliver(witness[..1], 4005ms)
+  expect sizes_of(sender.flush(4005ms)) == [1472] and sender.flush(5s).size == 11
+  expect sender.deadline() == start + 6s and sender.flush(5005ms) == []
+  expect sizes_of(sender.flush(6s)) == sizes_of(witness)
+}
+
+// ## Acknowledgments and the wait
 
 test "replies that are forged, reflected or impossible change nothing" {
   var sender = Sender.new(token)
@@ -84,6 +127,55 @@ test "replies that are forged, reflected or impossible change nothing" {
   sender.receive(probe_ack.encode(), start)
   expect sender.size() == 1472
 }
+
+test "a late acknowledgment of data lengthens the wait, once, even for what's in flight" {
+  var sender = at_ceiling()
+  sender.write(stream(2000))
+  first = sender.flush()
+  expect sizes_of(sender.flush(1s)) == [1472, 574]
+  for elapsed in [1200ms, 3s] {
+    _ = sender.deliver(first[..1], elapsed)
+    expect sender.wait() == 3s and sender.flush(elapsed) == []
+    expect sender.deadline() == start + 4s
+  }
+}
+
+test "an acknowledgment with the wrong token, number or size doesn't change the wait" {
+  var sender = Sender.new(token)
+  sender.write(stream(100))
+  _ = sender.flush()
+  elapsed = each(900ms, 1400ms)
+  _ = sender.flush(elapsed)
+  ack = each(
+    Header { kind: :probe_ack, size: 1472, number: 1, token },
+    Header { kind: :payload_ack, size: 123, number: 0, token },
+  )
+
+  forged = each(
+    Header { ..ack, token: token + 1 },
+    Header { ..ack, number: 999_999 },
+    Header { ..ack, size: ack.size - 1 },
+  )
+
+  var fooled = copy sender
+  fooled.receive(forged.encode(), start + elapsed)
+  sender.receive(ack.encode(), start + elapsed)
+  expect fooled.wait() == 1s and sender.wait() > 1s
+}
+
+test "a piece that really was lost doesn't keep later ones from being timed" {
+  var sender = at_ceiling()
+  sender.write(stream(2000))
+  _ = sender.flush()
+  second = sender.flush(1s)
+  third = sender.flush(2s)
+  _ = sender.deliver(second[..1], 2200ms)
+  _ = sender.flush(3s)
+  _ = sender.deliver(third[1..], 3200ms)
+  expect sender.wait() == 3s
+}
+
+// ## Complaints
 
 test "a complaint about a probe names the next size to try" {
   var sender = Sender.new(token)
@@ -135,90 +227,4 @@ test "a complaint can't be replayed, or made about a packet that arrived" {
   expect not sender.receive_complaint(packets[1], 1300)
   expect sender.receive_complaint(packets[2], 1400)
   expect not sender.receive_complaint(packets[2], 1300)
-}
-
-test "the deadline has passed whenever there's something to send or to note" {
-  var sender = at_ceiling()
-  sender.write(stream(3000))
-  expect sender.deadline() <= start
-  packets = sender.flush(5s)
-  expect sender.deadline() == start + 6s
-  _ = sender.deliver(packets[..1], 5s)
-  expect sender.deadline() <= start
-  expect sender.flush(5s) == [] and sender.deadline() == start + 6s
-
-  // Once the probe of the floor is out, the recut data is all that's due.
-  var probe = List<u8>()
-  expect sender.receive_complaint(packets[1], 1200) and sender.poll(start + 5s, edit probe)
-  expect wire.decode(probe)?.kind == :probe and sender.finder.deadline() == start + 6s
-  expect sender.deadline() <= start
-}
-
-test "whatever the options, a new sender sends data at once" (options: Options) {
-  var sender = Sender.new(token, options)
-  sender.write(stream(1))
-  expect sender.deliver(sender.flush()) == stream(1)
-}
-
-test "a late acknowledgment of data lengthens the wait, once, even for what's in flight" {
-  var sender = at_ceiling()
-  sender.write(stream(2000))
-  first = sender.flush()
-  expect sizes_of(sender.flush(1s)) == [1472, 574]
-  for elapsed in [1200ms, 3s] {
-    _ = sender.deliver(first[..1], elapsed)
-    expect sender.wait() == 3s and sender.flush(elapsed) == []
-    expect sender.deadline() == start + 4s
-  }
-}
-
-test "an acknowledgment with the wrong token, number or size doesn't change the wait" {
-  var sender = Sender.new(token)
-  sender.write(stream(100))
-  _ = sender.flush()
-  elapsed = each(900ms, 1400ms)
-  _ = sender.flush(elapsed)
-  ack = each(
-    Header { kind: :probe_ack, size: 1472, number: 1, token },
-    Header { kind: :payload_ack, size: 123, number: 0, token },
-  )
-
-  forged = each(
-    Header { ..ack, token: token + 1 },
-    Header { ..ack, number: 999_999 },
-    Header { ..ack, size: ack.size - 1 },
-  )
-
-  var fooled = copy sender
-  fooled.receive(forged.encode(), start + elapsed)
-  sender.receive(ack.encode(), start + elapsed)
-  expect fooled.wait() == 1s and sender.wait() > 1s
-}
-
-test "a piece that really was lost doesn't keep later ones from being timed" {
-  var sender = at_ceiling()
-  sender.write(stream(2000))
-  _ = sender.flush()
-  second = sender.flush(1s)
-  third = sender.flush(2s)
-  _ = sender.deliver(second[..1], 2200ms)
-  _ = sender.flush(3s)
-  _ = sender.deliver(third[1..], 3200ms)
-  expect sender.wait() == 3s
-}
-
-test "once a witness is lost, all data is resent together, just behind the next probe" {
-  var sender = at_ceiling()
-  sender.write(stream(10 * 1449))
-  for second in 0..=3 { _ = sender.flush(second * 1s) }
-  sender.write(stream(1449))
-  expect sizes_of(sender.flush(3500ms)) == [1472]
-  witness = sender.flush(4s)
-  expect sizes_of(witness) == [32] + List.filled(11, 1472)
-
-  // The next check follows the witness's answer at once, so its wait ends between two rounds.
-  _ = sender.deliver(witness[..1], 4005ms)
-  expect sizes_of(sender.flush(4005ms)) == [1472] and sender.flush(5s).size == 11
-  expect sender.deadline() == start + 6s and sender.flush(5005ms) == []
-  expect sizes_of(sender.flush(6s)) == sizes_of(witness)
 }

@@ -63,6 +63,8 @@ fn sent_alone(key: Str, path_size: Int) -> List<Sent> {
   })
 }
 
+// ## Searching
+
 test "each destination gets the same probes at the same times as a Finder alone" {
   paths = [("A", 1472, 1), ("B", 1392, 16), ("C", 1252, 16)]
   var rig = Rig.new()
@@ -91,20 +93,20 @@ test "the table's range and timing apply to a destination that's given none" {
   expect (try peers.poll(start)).1.size == 9000 and peers.deadline() == start + 3s
 }
 
-test "probes are held back to the budget, and that isn't taken for a loss or a slow path" {
-  var rig = Rig.new(budget: Budget { probes: 2, period: 500ms })
-  for keys in [["A", "B", "C", "D", "E"], ["F", "G", "H", "I", "J"]] {
-    began = rig.now
-    rig.add(keys, 1472)
-    rig.run(0s)
-    expect rig.peers.deadline() == began + 500ms
-    rig.run(1m)
-    probes = rig.sent.take()
-    expect probes.map(sent => sent.key).join(" ") == keys.join(" ")
-    expect probes.map(sent => start + sent.time - began) == [0s, 0s, 500ms, 500ms, 1s]
-    expect keys.all(key => rig.is_settled_at(key, 1472) and rig.peers.wait(key) == 1s)
-  }
+test "a destination that never answers is probed every 65 s, until it's removed" {
+  var rig = Rig.new()
+  rig.add(["A"], 0)
+  rig.run(10m)
+  rig.sent.clear()
+  rig.run(50m)
+  expect rig.sent.size == 46 and rig.sent.all(sent => sent.size == 32)
+  for at in 1..rig.sent.size { expect rig.sent[at].time - rig.sent[at - 1].time == 65s }
+  expect rig.peers.status("A") == :searching and rig.peers.size("A") == 1200
+  expect rig.peers.remove("A") and rig.peers.count() == 0
+  expect rig.peers.poll(rig.now + 1h) is none
 }
+
+// ## Capacity
 
 test "a full table drops the destination that was used longest ago, and only using counts" {
   var peers = Table<Text>.new(TableOptions { capacity: 2 })
@@ -118,6 +120,19 @@ test "a full table drops the destination that was used longest ago, and only usi
   expect peers.probe_arrived("B", probe, start) == :absent and peers.count() == 2
   expect peers.use("B", start) == Usage { size: 1200, dropped: "A" }
 }
+
+test "an empty table has nothing to do, however vast its capacity" {
+  var peers = Table<Int>.new(TableOptions { capacity: each(1, Int.max_value()) })
+  expect peers.poll(start) is none and peers.deadline() == MonotonicTime.distant_future()
+  expect peers.size(7) is none and peers.status(7) is none and peers.wait(7) is none
+  expect not peers.remove(7) and peers.count() == 0
+}
+
+test "a capacity that isn't positive is refused" (options: TableOptions) {
+  expect options.capacity > 0
+}
+
+// ## Answers and reports
 
 test "an answer counts only for the destination that its probe was handed out for" {
   var peers = Table<Text>.new(TableOptions { capacity: 100 })
@@ -156,28 +171,37 @@ test "probe numbers wrap around" {
   expect rig.is_settled_at("A", 1392) and rig.is_settled_at("B", 1392)
 }
 
-test "an empty table has nothing to do, however vast its capacity" {
-  var peers = Table<Int>.new(TableOptions { capacity: each(1, Int.max_value()) })
-  expect peers.poll(start) is none and peers.deadline() == MonotonicTime.distant_future()
-  expect peers.size(7) is none and peers.status(7) is none and peers.wait(7) is none
-  expect not peers.remove(7) and peers.count() == 0
-}
-
-test "a destination that never answers is probed every 65 s, until it's removed" {
+test "reports about data reach their own destination, and say so if it's absent" {
   var rig = Rig.new()
-  rig.add(["A"], 0)
-  rig.run(10m)
-  rig.sent.clear()
-  rig.run(50m)
-  expect rig.sent.size == 46 and rig.sent.all(sent => sent.size == 32)
-  for at in 1..rig.sent.size { expect rig.sent[at].time - rig.sent[at - 1].time == 65s }
-  expect rig.peers.status("A") == :searching and rig.peers.size("A") == 1200
-  expect rig.peers.remove("A") and rig.peers.count() == 0
-  expect rig.peers.poll(rig.now + 1h) is none
+  rig.add(["A", "B"], 1472)
+  rig.run(1m)
+  for (key, outcome) in [("A", Outcome.accepted), ("C", Outcome.absent)] {
+    expect rig.peers.time_packet(key, 1472, rig.now - 2s, rig.now) == outcome
+    expect rig.peers.data_arrived(key, 1472, rig.now) == outcome
+    expect rig.peers.data_lost(key, 1472, rig.now) == outcome
+    expect rig.peers.data_refused(key, 1472, 1300, rig.now) == outcome
+  }
+
+  expect rig.peers.data_refused("B", 1472, 1199, rig.now) == :rejected
+  expect rig.peers.size("A") == 1200 and rig.peers.wait("A") == 4s
+  expect rig.is_settled_at("B", 1472) and rig.peers.wait("B") == 1s and rig.peers.count() == 2
 }
 
-test "a capacity that isn't positive is refused" (options: TableOptions) {
-  expect options.capacity > 0
+// ## The budget and the urgent line
+
+test "probes are held back to the budget, and that isn't taken for a loss or a slow path" {
+  var rig = Rig.new(budget: Budget { probes: 2, period: 500ms })
+  for keys in [["A", "B", "C", "D", "E"], ["F", "G", "H", "I", "J"]] {
+    began = rig.now
+    rig.add(keys, 1472)
+    rig.run(0s)
+    expect rig.peers.deadline() == began + 500ms
+    rig.run(1m)
+    probes = rig.sent.take()
+    expect probes.map(sent => sent.key).join(" ") == keys.join(" ")
+    expect probes.map(sent => start + sent.time - began) == [0s, 0s, 500ms, 500ms, 1s]
+    expect keys.all(key => rig.is_settled_at(key, 1472) and rig.peers.wait(key) == 1s)
+  }
 }
 
 fn Rig.lose_ten(edit self, key: Str, size: u16) {
@@ -238,21 +262,7 @@ test "a size falls back when its last probe's wait ends, even if the budget is f
   expect rig.peers.size("A") == 1200 and last.size == 1472 and rig.now == start + last.time + 1s
 }
 
-test "reports about data reach their own destination, and say so if it's absent" {
-  var rig = Rig.new()
-  rig.add(["A", "B"], 1472)
-  rig.run(1m)
-  for (key, outcome) in [("A", Outcome.accepted), ("C", Outcome.absent)] {
-    expect rig.peers.time_packet(key, 1472, rig.now - 2s, rig.now) == outcome
-    expect rig.peers.data_arrived(key, 1472, rig.now) == outcome
-    expect rig.peers.data_lost(key, 1472, rig.now) == outcome
-    expect rig.peers.data_refused(key, 1472, 1300, rig.now) == outcome
-  }
-
-  expect rig.peers.data_refused("B", 1472, 1199, rig.now) == :rejected
-  expect rig.peers.size("A") == 1200 and rig.peers.wait("A") == 4s
-  expect rig.is_settled_at("B", 1472) and rig.peers.wait("B") == 1s and rig.peers.count() == 2
-}
+// ## Remembered sizes
 
 test "on an unchanged path, a remembered size is settled by one probe, in one round trip" {
   size = each(1392, 1200)
