@@ -29,8 +29,7 @@ README.md explains the terms that are used here.
 ## Other rules
 
 ### The floor and the search
-- The working size starts at the floor, and never goes below it. Nor is data cut below it, so on a blocked
-  path full packets are kept and resent until it recovers. A caller who wants less can name a lower floor.
+- The working size never goes below the floor, even on a blocked path.
 - A blocked path stops being `blocked` as soon as a probe or a data packet of the floor's size arrives.
   With no data to send, the floor is tried again once in each search interval.
 - If a complaint or data ends a search, its rest is counted from when its last probe's wait would have ended.
@@ -81,10 +80,6 @@ README.md explains the terms that are used here.
 - A Receiver doesn't acknowledge an early piece that it has no room for. Nor does it take one that's so far
   ahead that there would be no room for those before it, judging by the average size of what it holds. A copy
   of a piece that it holds is acknowledged again, and takes no room.
-- Packets have no checksum, which is the job of the layer below. Without one there, a flipped bit in data
-  reaches the output unnoticed, and one in an acknowledgment can stall the stream.
-- Packet numbers have 32 bits. An acknowledgment that's delayed while 2^32 more data packets are sent
-  (6 TB at the default ceiling) is taken for a later packet's, and if that one is lost the stream stalls.
 
 ### A remembered size
 - The status is `searching` until its probe is answered. One that equals the floor gets that probe too,
